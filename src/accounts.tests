@@ -1,5 +1,6 @@
+import json
 import server/scenarios { anonymous }
-import ./museum { admin, with_server, with_token }
+import ./museum { add_person, admin, with_server, with_token }
 
 with scenarios
 
@@ -8,5 +9,50 @@ test "only a known token signs in" {
     expect admin().get("/me").text_at("role") == "admin"
     expect anonymous().get("/me").status() == 401
     expect with_token("eve", "a guess at the admin's token").get("/me").status() == 401
+  })
+}
+
+test "a token works until it's replaced or revoked" {
+  with_server(() => {
+    first = add_person("vic", "volunteer")
+    expect first.get("/me").text_at("role") == "volunteer"
+    path = "/accounts/{first.get("/me").int_at("id")}/token"
+
+    second = with_token("vic", admin().post(path, "").text_at("token"))
+    expect first.get("/me").status() == 401
+    expect second.get("/me").text_at("name") == "vic"
+
+    expect admin().delete(path).status() == 204
+    expect second.get("/me").status() == 401
+    expect admin().get("/accounts").text_at("items.0.name") == "vic"
+  })
+}
+
+test "only the admin manages accounts" {
+  with_server(() => {
+    for person in [add_person("vic", "volunteer"), add_person("cora", "curator")] {
+      expect person.get("/accounts").status() == 403
+      expect person.post("/accounts", `{"name":"eve","role":"curator"}`).status() == 403
+      expect person.post("/accounts/2/token", "").status() == 403
+      expect person.delete("/accounts/2/token").status() == 403
+    }
+  })
+}
+
+test "no stored token is an admin's" {
+  with_server(() => {
+    expect admin().post("/accounts", `{"name":"eve","role":"admin"}`).status() == 400
+    expect admin().post("/accounts/1/token", "").status() == 404
+  })
+}
+
+test "a name can't be blank, too long or hold a NUL" {
+  with_server(() => {
+    for name in ["", " \t", "a".repeat(201), "a\0b"] {
+      body = json.object().put("name", name).put("role", "curator").finish()
+      expect admin().post("/accounts", body).status() == 400
+    }
+
+    _ = add_person("a".repeat(200), "curator")
   })
 }

@@ -1,7 +1,8 @@
 // Helpers for tests that run the real server beside an empty database, on a simulated network and
 // clock.
+import json
 import server/db { Schema }
-import server/scenarios { TestClient, as_user }
+import server/scenarios { Reply, TestClient, as_user }
 import server/test_db
 import ./database
 import ./main
@@ -17,3 +18,16 @@ pub fn with_token(name: Str, token: Str) -> TestClient {
 }
 
 pub fn admin() -> TestClient { with_token("admin", admin_token) }
+
+// Returns the id of what a request has created.
+pub fn created(reply: Reply) -> Int {
+  expect reply.status() == 201
+  reply.int_at("id")
+}
+
+pub fn add_person(name: Str, role: Str) -> TestClient {
+  id = created(
+    admin().post("/accounts", json.object().put("name", name).put("role", role).finish())
+  )
+  with_token(name, admin().post("/accounts/{id}/token", "").text_at("token"))
+}
