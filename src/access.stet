@@ -21,6 +21,9 @@ pub Role is Row
 // Anyone who has signed in, whatever their role.
 pub type Member = SignedIn<Text>
 
+// A curator, or the admin.
+pub type Curator = Staff<Text>
+
 // Whoever has ADMIN_TOKEN. Only they hand out tokens, so one curator can't sign in as another.
 pub check Admin { staff: Staff<Text> }
 
@@ -74,4 +77,47 @@ pub fn own_account(member: Member) -> sql.Rows<Accounts> { Accounts.readable(mem
 // ADMIN_TOKEN.
 pub fn managed_accounts(admin: Admin) -> sql.Writable<Accounts, sql.Everyone> {
   Accounts.whole().for_staff(admin.staff).restrict_to("role <> 'admin'")
+}
+
+// ## The collection
+// Anyone who's signed in may read these tables, and only a curator may change them.
+
+pub type Machines {}
+pub type MachineId = Id<Machines>
+pub data MachineRow is Row { id: MachineId, name: Text }
+
+Machines is tables.Unowned {
+  name = "machine"
+  Public = MachineRow
+}
+
+pub Machines is row_ids.Table {
+  Key = Int
+  fn column() -> row_ids.Column { Machines.whole().ids_in("id") }
+}
+
+pub fn machines() -> sql.Rows<MachineRow> { Machines.readable() }
+
+pub fn machines_for(curator: Curator) -> sql.Writable<Machines, sql.Everyone> {
+  Machines.whole().for_staff(curator)
+}
+
+pub type Slots {}
+pub type SlotId = Id<Slots>
+pub data SlotRow is Row { id: SlotId, machine_id: MachineId, name: Text, part_type: Text }
+
+Slots is tables.Unowned {
+  name = "slot"
+  Public = SlotRow
+}
+
+pub Slots is row_ids.Table {
+  Key = Int
+  fn column() -> row_ids.Column { Slots.whole().ids_in("id") }
+}
+
+pub fn slots() -> sql.Rows<SlotRow> { Slots.readable() }
+
+pub fn slots_for(curator: Curator) -> sql.Writable<Slots, sql.Everyone> {
+  Slots.whole().for_staff(curator)
 }

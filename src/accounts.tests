@@ -1,6 +1,6 @@
 import json
 import server/scenarios { anonymous }
-import ./museum { add_person, admin, with_server, with_token }
+import ./museum { new_person, admin, with_server, with_token }
 
 with scenarios
 
@@ -14,7 +14,7 @@ test "only a known token signs in" {
 
 test "a token works until it's replaced or revoked" {
   with_server(() => {
-    first = add_person("vic", "volunteer")
+    first = new_person("vic", "volunteer")
     expect first.get("/me").text_at("role") == "volunteer"
     path = "/accounts/{first.get("/me").int_at("id")}/token"
 
@@ -30,7 +30,7 @@ test "a token works until it's replaced or revoked" {
 
 test "only the admin manages accounts" {
   with_server(() => {
-    for person in [add_person("vic", "volunteer"), add_person("cora", "curator")] {
+    for person in [new_person("vic", "volunteer"), new_person("cora", "curator")] {
       expect person.get("/accounts").status() == 403
       expect person.post("/accounts", `{"name":"eve","role":"curator"}`).status() == 403
       expect person.post("/accounts/2/token", "").status() == 403
@@ -53,6 +53,6 @@ test "a name can't be blank, too long or hold a NUL" {
       expect admin().post("/accounts", body).status() == 400
     }
 
-    _ = add_person("a".repeat(200), "curator")
+    _ = new_person("a".repeat(200), "curator")
   })
 }

@@ -22,5 +22,19 @@ pub Migrations is db.Schema {
         insert into account (name, role) values ('admin', 'admin')
         """,
     ),
+    db.step(
+      "create_machine_and_slot",
+      """
+        create table machine (id bigserial primary key, name text not null unique);
+        create table slot (
+          id bigserial primary key,
+          machine_id bigint not null references machine,
+          name text not null,
+          part_type text not null,
+          unique (machine_id, name),
+          unique (id, part_type));
+        create index slot_by_machine on slot (machine_id, id)
+        """,
+    ),
   ]
 }

@@ -25,9 +25,23 @@ pub fn created(reply: Reply) -> Int {
   reply.int_at("id")
 }
 
-pub fn add_person(name: Str, role: Str) -> TestClient {
+pub fn new_person(name: Str, role: Str) -> TestClient {
   id = created(
     admin().post("/accounts", json.object().put("name", name).put("role", role).finish())
   )
   with_token(name, admin().post("/accounts/{id}/token", "").text_at("token"))
+}
+
+pub fn new_machine(name: Str) -> Int {
+  created(admin().post("/machines", json.object().put("name", name).finish()))
+}
+
+pub fn new_slot(machine: Int, name: Str, part_type: Str = "valve") -> Int {
+  body = json.object().put("name", name).put("part_type", part_type).finish()
+  created(admin().post("/machines/{machine}/slots", body))
+}
+
+// Whether the reply is a refusal with this status and code.
+pub fn is_refusal(reply: Reply, status: Int, code: Str) -> Bool {
+  reply.status() == status and reply.text_at("code") == code
 }
