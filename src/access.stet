@@ -9,6 +9,7 @@ import server/http { SignedIn, Staff }
 import server/row_ids { Id }
 import server/tables
 import server/verbs
+import ./fields { Name }
 
 // ## Callers
 
@@ -120,4 +121,32 @@ pub fn slots() -> sql.Rows<SlotRow> { Slots.readable() }
 
 pub fn slots_for(curator: Curator) -> sql.Writable<Slots, sql.Everyone> {
   Slots.whole().for_staff(curator)
+}
+
+pub type Parts {}
+pub type PartId = Id<Parts>
+
+pub data PartRow is Row {
+  id: PartId,
+  name: Text,
+  part_type: Text,
+  home_slot_id: SlotId?,
+  slot_id: SlotId?,
+  shelf: Name?,
+}
+
+Parts is tables.Unowned {
+  name = "part"
+  Public = PartRow
+}
+
+pub Parts is row_ids.Table {
+  Key = Int
+  fn column() -> row_ids.Column { Parts.whole().ids_in("id") }
+}
+
+pub fn parts() -> sql.Rows<PartRow> { Parts.readable() }
+
+pub fn parts_for(curator: Curator) -> sql.Writable<Parts, sql.Everyone> {
+  Parts.whole().for_staff(curator)
 }

@@ -1,5 +1,6 @@
 // The tables, and the rules that the database keeps whoever writes to it.
 import server/db
+import server/db_rules
 import server/idempotency_sql
 
 pub type Migrations {}
@@ -36,5 +37,32 @@ pub Migrations is db.Schema {
         create index slot_by_machine on slot (machine_id, id)
         """,
     ),
+    // A part is in a slot or on a shelf. The foreign keys include its type, so it fits both its
+    // slot and its home. One slot holds one part, which is checked at the end of each statement, so
+    // that parts can change places.
+    db.step(
+      "create_part",
+      """
+        create table part (
+          id bigserial primary key,
+          name text not null,
+          part_type text not null,
+          home_slot_id bigint constraint one_original_for_a_slot unique,
+          slot_id bigint constraint one_part_in_a_slot unique deferrable,
+          shelf text,
+          constraint part_is_in_one_place check ((slot_id is null) <> (shelf is null)),
+          constraint part_fits_its_slot foreign key (slot_id, part_type)
+            references slot (id, part_type),
+          constraint part_fits_its_home foreign key (home_slot_id, part_type)
+            references slot (id, part_type))
+        """,
+    ),
+    db_rules.on_update(
+      "part_keeps_its_home",
+      "part",
+      "new.home_slot_id is not distinct from old.home_slot_id",
+    ),
+    db_rules.on_delete("part_is_never_forgotten", "part", "false"),
+    db_rules.on_update("slot_stays_in_its_machine", "slot", "new.machine_id = old.machine_id"),
   ]
 }

@@ -1,0 +1,54 @@
+// No route should be able to break the database's rules, so these tests write to it directly.
+import error
+import sql
+import server/scenarios
+import server/test_db
+import ./museum
+
+with scenarios
+
+// The loom has slots 1 and 2, which take valves, and 3, which takes a belt. The press has slot 4.
+// Parts 1 and 2 are the loom's valves, and are at home. Part 3 is a spare valve.
+const collection: Sql = """
+  insert into machine (id, name) values (1, 'Loom'), (2, 'Press');
+  insert into slot (id, machine_id, name, part_type)
+  values (1, 1, 'a', 'valve'), (2, 1, 'b', 'valve'), (3, 1, 'c', 'belt'), (4, 2, 'a', 'valve');
+  insert into part (id, name, part_type, home_slot_id, slot_id, shelf)
+  values (1, 'V1', 'valve', 1, 1, null), (2, 'V2', 'valve', 2, 2, null),
+    (3, 'V3', 'valve', null, null, 'A')
+  """
+
+// Returns why the database refused the statement, or none if it was saved.
+fn refusal(statement: Sql) -> Text? {
+  with db.Pool = db.new_pool(), db.Db = test_db.of_scene() {
+    db.transaction(tx => tx.execute(db.unchecked(statement))) catch error.Error(e) {
+      return e.operator_message()
+    }
+  }
+
+  none
+}
+
+fn expect_refused(rule: Str, statement: Sql) {
+  expect (refusal(statement) else "it was saved").contains(rule)
+}
+
+test "a part is in one place, which it fits and has to itself" {
+  museum.with_rows([collection], () => {
+    expect_refused("part_is_in_one_place", "update part set shelf = 'A' where id = 1")
+    expect_refused("part_is_in_one_place", "update part set slot_id = null where id = 1")
+    expect_refused("part_fits_its_slot", "update part set slot_id = 3 where id = 1")
+    expect_refused("part_fits_its_slot", "update part set slot_id = 9 where id = 1")
+    expect_refused("one_part_in_a_slot", "update part set slot_id = 2 where id = 1")
+    expect refusal("update part set slot_id = 3 - slot_id where id in (1, 2)") is none
+  })
+}
+
+test "a part's home is never changed or forgotten" {
+  museum.with_rows([collection], () => {
+    expect_refused("part_keeps_its_home", "update part set home_slot_id = 4 where id = 1")
+    expect_refused("part_keeps_its_home", "update part set home_slot_id = null where id = 1")
+    expect_refused("part_is_never_forgotten", "delete from part where id = 1")
+    expect_refused("slot_stays_in_its_machine", "update slot set machine_id = 2 where id = 2")
+  })
+}
