@@ -8,6 +8,14 @@ import ./fields { Name }
 pub type Place = slot(SlotId) | shelf(Name)
 pub Place is Json
 
+pub fn Place.slot_id(self) -> SlotId? {
+  if self is :slot(id) { id } else { none }
+}
+
+pub fn Place.shelf_name(self) -> Name? {
+  if self is :shelf(name) { name } else { none }
+}
+
 // Where each of some parts is to go.
 pub type Moves = Map<PartId, Place>
 

@@ -4,8 +4,9 @@ import json { Json }
 import sql { Row }
 import server/db { Page, Tx }
 import server/http { Created }
+import server/row
 import server/verbs { Verbs }
-import ./access { Curator, MachineId, Member, SlotId }
+import ./access { Curator, MachineId, Member, PartId, SlotId }
 import ./fields { Name, Paging }
 
 pub fn add_routes(edit router: http.Router<Text>) {
@@ -40,22 +41,40 @@ fn add_machine(curator: Curator, edit tx: Tx, new: NewMachine) -> Created<Machin
   Created(find(edit tx, id))
 }
 
-data Slot is Json, Row { id: SlotId, machine_id: MachineId, name: Text, part_type: Text }
+data Slot is Row {
+  id: SlotId,
+  machine_id: MachineId,
+  name: Text,
+  part_type: Text,
+  part_id: PartId?,  // What's in it now.
+  original_part_id: PartId?,
+}
+
+Slot is Json { writes_null = true }
+
+fn slots() -> sql.Rows<Slot> {
+  """
+    select slot.*,
+      (select part.id from {access.parts()} where part.slot_id = slot.id) as part_id,
+      (select part.id from {access.parts()} where part.home_slot_id = slot.id) as original_part_id
+    from {access.slots()}
+    """
+}
 
 fn list_slots(_: Member, edit tx: Tx, id: MachineId, paging: Paging) -> Page<Slot> {
   machine = find(edit tx, id)
-  tx.page<Slot>(access.slots().where("machine_id = {machine.id}"), "id", paging.page())
+  tx.page<Slot>(slots().where("machine_id = {machine.id}"), "id", paging.page())
 }
 
 data NewSlot is Json { name: Name, part_type: Name }
 
 fn add_slot(curator: Curator, edit tx: Tx, id: MachineId, new: NewSlot) -> Created<Slot> {
   machine = find(edit tx, id)
-  slot = tx.execute_one<Slot>("""
+  slot_id = tx.execute_one<SlotId>("""
     insert into {access.slots_for(curator)} (machine_id, name, part_type)
     values ({machine.id}, {new.name}, {new.part_type})
-    on conflict (machine_id, name) do nothing returning *
+    on conflict (machine_id, name) do nothing returning id
     """)
     else fail error.conflict("the machine has a slot of that name", code: "name_taken")
-  Created(slot)
+  Created(row.required(tx.find<Slot>(slots(), slot_id)))
 }

@@ -6,6 +6,8 @@ import server/db { Schema }
 import server/scenarios { Reply, TestClient, as_user }
 import server/test_db
 import ./database
+import ./access { SlotId }
+import ./layout { Place }
 import ./main
 
 const admin_token: Str = "the admin's token for tests"
@@ -53,4 +55,22 @@ pub fn new_slot(machine: Int, name: Str, part_type: Str = "valve") -> Int {
 // Whether the reply is a refusal with this status and code.
 pub fn is_refusal(reply: Reply, status: Int, code: Str) -> Bool {
   reply.status() == status and reply.text_at("code") == code
+}
+
+pub fn in_slot(id: Int) -> Place { :slot(SlotId(id)) }
+
+data PartBody { name: Text, part_type: Text, home_slot_id: Int?, place: Place }
+PartBody is json.Json { writes_null = true }
+
+pub fn register(home: Int?, place: Place, part_type: Str = "valve") -> Reply {
+  body = PartBody { name: "a part", part_type, home_slot_id: home, place }
+  admin().post("/parts", json.encode(body))
+}
+
+pub fn new_part(home: Int?, place: Place, part_type: Str = "valve") -> Int {
+  created(register(home, place, part_type))
+}
+
+pub fn place_of(part: Int) -> Place {
+  json.decode<Place>(admin().get("/parts/{part}").json_at("place"))
 }

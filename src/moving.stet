@@ -1,0 +1,69 @@
+// The one way in which parts are moved: load what the moves touch, judge them, and save them.
+import error
+import server/db { Tx }
+import ./access { Curator, PartId, PartRow, SlotId, SlotRow }
+import ./fields { Name }
+import ./layout { Layout, Moves, Obstacle, Place }
+
+// Makes all of the moves, or fails and makes none. Returns the layout from before them.
+pub fn make_moves(curator: Curator, edit tx: Tx, moves: Moves) -> Layout {
+  before = load_layout(edit tx, moves)
+  if before.obstacle(moves) is some(obstacle) { fail refusal(obstacle) }
+  save_places(curator, edit tx, moves)
+  before
+}
+
+// A place is stored in two columns, of which a constraint keeps exactly one filled.
+pub fn stored_place(slot_id: SlotId?, shelf: Name?) -> Place {
+  if slot_id is some(id) { return :slot(id) }
+  :shelf(shelf else panic("a stored place has a slot or a shelf"))
+}
+
+fn load_layout(edit tx: Tx, moves: Moves) -> Layout {
+  entered = moves.filter_map((_, to) => to.slot_id())
+  parts = tx.all<PartRow>(
+    "select * from {access.parts()} where id = any({moves.keys()}) or slot_id = any({entered})"
+  )
+
+  touched = entered + parts.filter_map(part => part.slot_id)
+  slots = tx.all<SlotRow>("select * from {access.slots()} where id = any({touched})")
+
+  Layout {
+    parts: Map.of(
+      parts,
+      row => (
+        row.id,
+        layout.Part { part_type: row.part_type, place: stored_place(row.slot_id, row.shelf) },
+      ),
+    ),
+    slots: Map.of(slots, row => (row.id, layout.Slot { part_type: row.part_type })),
+  }
+}
+
+// It's one statement, since halfway through an exchange two parts would share a slot.
+fn save_places(curator: Curator, edit tx: Tx, moves: Moves) {
+  ids = moves.keys()
+  slot_ids = moves.map((_, to) => to.slot_id())
+  shelves = moves.map((_, to) => to.shelf_name())
+  tx.execute("""
+    update {access.parts_for(curator)} set (slot_id, shelf) = (
+      select move.slot_id, move.shelf
+      from unnest({ids}::bigint[], {slot_ids}::bigint[], {shelves}::text[])
+        as move (part_id, slot_id, shelf)
+      where move.part_id = part.id)
+    where id = any({ids})
+    """)
+}
+
+// A 422 means that the moves are wrong in themselves, and a 409 that they may work later.
+pub fn refusal(obstacle: Obstacle) -> error.Error {
+  match obstacle {
+    :unknown_part(id) => error.new(422, "there's no part {id.value}", code: "unknown_part")
+    :unknown_slot(id) => error.new(422, "there's no slot {id.value}", code: "unknown_slot")
+    :wrong_type(id) =>
+      error.new(422, "slot {id.value} takes another type of part", code: "wrong_type")
+    :slot_named_twice(id) =>
+      error.new(422, "two parts are sent to slot {id.value}", code: "slot_named_twice")
+    :slot_taken(id) => error.conflict("slot {id.value} holds another part", code: "slot_taken")
+  }
+}

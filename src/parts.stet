@@ -1,0 +1,74 @@
+// Parts, each with its original home and the place where it is now.
+import error
+import json { Json }
+import server/db { Page, Tx }
+import server/http { Created }
+import server/verbs { Verbs }
+import ./access { Curator, MachineId, Member, PartId, PartRow, SlotId, SlotRow }
+import ./fields { Name, Paging }
+import ./layout { Place }
+import ./moving
+
+pub fn add_routes(edit router: http.Router<Text>) {
+  router.read("GET /parts", list_parts)
+  router.query("GET /parts/:id", show_part)
+  router.change("POST /parts", add_part)
+}
+
+// A part with no home is a spare, and isn't any machine's original.
+pub data Part { id: PartId, name: Text, part_type: Text, home_slot_id: SlotId?, place: Place }
+pub Part is Json { writes_null = true }
+
+pub fn Part.of_row(row: PartRow) -> Part {
+  Part {
+    id: row.id,
+    name: row.name,
+    part_type: row.part_type,
+    home_slot_id: row.home_slot_id,
+    place: moving.stored_place(row.slot_id, row.shelf),
+  }
+}
+
+fn find(edit tx: Tx, id: PartId) -> Part {
+  Part.of_row(error.found(tx.find<PartRow>(access.parts(), id)))
+}
+
+fn show_part(_: Member, edit tx: Tx, id: PartId) -> Part { find(edit tx, id) }
+
+data Filter is http.Query { part_type: Name?, shelf: Name?, machine_id: MachineId? }
+
+fn list_parts(_: Member, filter: Filter, paging: Paging) -> Page<Part> {
+  var rows = access.parts()
+  if filter.part_type is some(part_type) { rows = rows.where("part_type = {part_type}") }
+  if filter.shelf is some(shelf) { rows = rows.where("shelf = {shelf}") }
+  if filter.machine_id is some(id) {
+    rows =
+      rows.where("slot_id in (select slot.id from {access.slots()} where slot.machine_id = {id})")
+  }
+
+  page = db.page<PartRow>(rows, "id", paging.page())
+  Page { items: page.items.map(Part.of_row), next: page.next }
+}
+
+// `home_slot_id` has to be sent, even for a spare, since it can't be added later.
+data NewPart is Json { name: Name, part_type: Name, home_slot_id: SlotId??, place: Place }
+
+fn add_part(curator: Curator, edit tx: Tx, new: NewPart) -> Created<Part> {
+  home = error.check_field("home_slot_id", new.home_slot_id, "is needed, and is null for a spare")
+  if home is some(slot_id) { check_home(edit tx, slot_id, new.part_type) }
+
+  // The part arrives loose, and is then put in its place under the same rules as any other move.
+  id = tx.execute_one<PartId>("""
+    insert into {access.parts_for(curator)} (name, part_type, home_slot_id, shelf)
+    values ({new.name}, {new.part_type}, {home}, 'intake')
+    on conflict (home_slot_id) do nothing returning id
+    """)
+    else fail error.conflict("that slot has an original part already", code: "home_taken")
+  _ = moving.make_moves(curator, edit tx, Map.of_pairs([(id, new.place)]))
+  Created(find(edit tx, id))
+}
+
+fn check_home(edit tx: Tx, id: SlotId, part_type: Str) {
+  home = tx.find<SlotRow>(access.slots(), id) else fail moving.refusal(:unknown_slot(id))
+  if home.part_type != part_type { fail moving.refusal(:wrong_type(id)) }
+}
