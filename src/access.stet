@@ -5,7 +5,7 @@ import json { Json }
 import keys
 import sql { Row }
 import server/auth
-import server/http { SignedIn, Staff }
+import server/http { MaybeStaff, SignedIn, Staff }
 import server/row_ids { Id }
 import server/tables
 import server/verbs
@@ -24,6 +24,9 @@ pub type Member = SignedIn<Text>
 
 // A curator, or the admin.
 pub type Curator = Staff<Text>
+
+// Anyone who has signed in, along with whether they're a curator.
+pub type MaybeCurator = MaybeStaff<Text>
 
 // Whoever has ADMIN_TOKEN. Only they hand out tokens, so one curator can't sign in as another.
 pub check Admin { staff: Staff<Text> }
@@ -149,4 +152,52 @@ pub fn parts() -> sql.Rows<PartRow> { Parts.readable() }
 
 pub fn parts_for(curator: Curator) -> sql.Writable<Parts, sql.Everyone> {
   Parts.whole().for_staff(curator)
+}
+
+// ## Swaps
+// A swap belongs to whoever proposed it. Curators see them all.
+
+pub type Swaps {}
+pub type SwapId = Id<Swaps>
+
+Swaps is tables.OfMember {
+  name = "swap"
+  member_column = "proposed_by"
+}
+
+pub Swaps is row_ids.Table {
+  Key = Int
+  fn column() -> row_ids.Column { Swaps.whole().ids_in("id") }
+}
+
+pub fn own_swaps(member: Member) -> sql.Writable<Swaps> { Swaps.writable(member.owner()) }
+
+pub fn swaps_for(curator: Curator) -> sql.Writable<Swaps, sql.Everyone> {
+  Swaps.whole().for_staff(curator)
+}
+
+pub fn visible_swaps(caller: MaybeCurator) -> sql.Rows<Swaps> {
+  if caller.staff is some(curator) { return swaps_for(curator).read_only() }
+  Swaps.readable(caller.caller.owner())
+}
+
+pub type SwapMoves {}
+
+SwapMoves is tables.OfParent {
+  Parent = Swaps
+  name = "swap_move"
+  parent_column = "swap_id"
+}
+
+pub fn own_moves(member: Member, id: SwapId) -> sql.Writable<SwapMoves> {
+  SwapMoves.under(Swaps.as_parents(member.owner())).writable().under_parent(id)
+}
+
+pub fn moves_for(curator: Curator) -> sql.Writable<SwapMoves, sql.Everyone> {
+  SwapMoves.whole(Swaps.whole()).for_staff(curator)
+}
+
+pub fn visible_moves(caller: MaybeCurator) -> sql.Rows<SwapMoves> {
+  if caller.staff is some(curator) { return moves_for(curator).read_only() }
+  SwapMoves.under(Swaps.as_parents(caller.caller.owner())).readable()
 }

@@ -64,5 +64,28 @@ pub Migrations is db.Schema {
     ),
     db_rules.on_delete("part_is_never_forgotten", "part", "false"),
     db_rules.on_update("slot_stays_in_its_machine", "slot", "new.machine_id = old.machine_id"),
+    db.step(
+      "create_swap",
+      """
+        create table swap (
+          id bigserial primary key,
+          status text not null default 'proposed'
+            check (status in ('proposed', 'approved', 'rejected', 'withdrawn')),
+          note text not null,
+          proposed_by bigint not null references account,
+          proposed_at timestamptz not null default now());
+        create index swap_by_proposer on swap (proposed_by, id);
+        create index swap_by_status on swap (status, id);
+        create table swap_move (
+          swap_id bigint not null references swap,
+          position integer not null,
+          part_id bigint not null references part,
+          to_slot_id bigint references slot,
+          to_shelf text,
+          primary key (swap_id, position),
+          unique (swap_id, part_id),
+          check ((to_slot_id is null) <> (to_shelf is null)))
+        """,
+    ),
   ]
 }

@@ -13,6 +13,11 @@ pub fn make_moves(curator: Curator, edit tx: Tx, moves: Moves) -> Layout {
   before
 }
 
+// Fails if the moves could never be made, wherever the parts go in the meantime.
+pub fn check_possible(edit tx: Tx, moves: Moves) {
+  if load_layout(edit tx, moves).flaw(moves) is some(flaw) { fail refusal(flaw) }
+}
+
 // A place is stored in two columns, of which a constraint keeps exactly one filled.
 pub fn stored_place(slot_id: SlotId?, shelf: Name?) -> Place {
   if slot_id is some(id) { return :slot(id) }

@@ -74,3 +74,39 @@ pub fn new_part(home: Int?, place: Place, part_type: Str = "valve") -> Int {
 pub fn place_of(part: Int) -> Place {
   json.decode<Place>(admin().get("/parts/{part}").json_at("place"))
 }
+
+data MoveBody is json.Json { part_id: Int, to: Place }
+
+pub fn propose(by: TestClient, moves: [(Int, Place)]) -> Reply {
+  list = moves.map(((part_id, to)) => MoveBody { part_id, to })
+  by.post("/swaps", json.object().put("moves", list).finish())
+}
+
+// Two machines with one valve each, which is at home, and a spare valve on a shelf.
+pub data Hall {
+  cora: TestClient,  // a curator
+  vic: TestClient,   // a volunteer
+  loom: Int,
+  loom_slot: Int,
+  loom_valve: Int,
+  press: Int,
+  press_slot: Int,
+  press_valve: Int,
+  spare: Int,
+}
+
+pub fn new_hall() -> Hall {
+  (loom, press) = (new_machine("Loom"), new_machine("Press"))
+  (loom_slot, press_slot) = (new_slot(loom, "inlet"), new_slot(press, "outlet"))
+  Hall {
+    cora: new_person("cora", "curator"),
+    vic: new_person("vic", "volunteer"),
+    spare: new_part(none, :shelf("A")),
+    loom,
+    loom_slot,
+    loom_valve: new_part(loom_slot, in_slot(loom_slot)),
+    press,
+    press_slot,
+    press_valve: new_part(press_slot, in_slot(press_slot)),
+  }
+}
