@@ -75,6 +75,11 @@ pub Accounts is row_ids.Table {
   fn column() -> row_ids.Column { Accounts.whole().ids_in("id") }
 }
 
+// `caller_id` is a signed-in caller's `id`.
+pub fn account_id(caller_id: Str) -> AccountId {
+  AccountId(caller_id.to_int() else panic("sign_in names each caller by their account's id"))
+}
+
 pub fn own_account(member: Member) -> sql.Rows<Accounts> { Accounts.readable(member.owner()) }
 
 // This leaves out the admin's own account, since a stored token for it would outlast a change of
@@ -163,6 +168,7 @@ pub type SwapId = Id<Swaps>
 Swaps is tables.OfMember {
   name = "swap"
   member_column = "proposed_by"
+  may_cross = ["closed_by"]
 }
 
 pub Swaps is row_ids.Table {
@@ -173,6 +179,7 @@ pub Swaps is row_ids.Table {
 pub fn own_swaps(member: Member) -> sql.Writable<Swaps> { Swaps.writable(member.owner()) }
 
 pub fn swaps_for(curator: Curator) -> sql.Writable<Swaps, sql.Everyone> {
+  tables.any_owner_references<Swaps>()  // A curator is named in the swaps that they close.
   Swaps.whole().for_staff(curator)
 }
 

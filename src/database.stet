@@ -87,5 +87,20 @@ pub Migrations is db.Schema {
           check ((to_slot_id is null) <> (to_shelf is null)))
         """,
     ),
+    db.step(
+      "close_swaps",
+      """
+        alter table swap
+          add closed_by bigint references account,
+          add closed_at timestamptz,
+          add check ((status = 'proposed') = (closed_by is null)),
+          add check ((status = 'proposed') = (closed_at is null));
+        alter table swap_move
+          add from_slot_id bigint references slot,
+          add from_shelf text,
+          add check (from_slot_id is null or from_shelf is null)
+        """,
+    ),
+    db_rules.on_update("swap_is_closed_once", "swap", "old.status = 'proposed'"),
   ]
 }

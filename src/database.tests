@@ -52,3 +52,17 @@ test "a part's home is never changed or forgotten" {
     expect_refused("slot_stays_in_its_machine", "update slot set machine_id = 2 where id = 2")
   })
 }
+
+test "a closed swap is never opened again" {
+  swap: Sql = """
+    insert into swap (note, proposed_by, status, closed_by, closed_at)
+    values ('', 1, 'approved', 1, now())
+    """
+  museum.with_rows(
+    [swap],
+    () => expect_refused(
+      "swap_is_closed_once",
+      "update swap set status = 'proposed', closed_by = null, closed_at = null",
+    ),
+  )
+}

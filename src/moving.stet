@@ -5,12 +5,10 @@ import ./access { Curator, PartId, PartRow, SlotId, SlotRow }
 import ./fields { Name }
 import ./layout { Layout, Moves, Obstacle, Place }
 
-// Makes all of the moves, or fails and makes none. Returns the layout from before them.
-pub fn make_moves(curator: Curator, edit tx: Tx, moves: Moves) -> Layout {
-  before = load_layout(edit tx, moves)
-  if before.obstacle(moves) is some(obstacle) { fail refusal(obstacle) }
+// Makes all of the moves, or fails and makes none.
+pub fn make_moves(curator: Curator, edit tx: Tx, moves: Moves) {
+  if load_layout(edit tx, moves).obstacle(moves) is some(obstacle) { fail refusal(obstacle) }
   save_places(curator, edit tx, moves)
-  before
 }
 
 // Fails if the moves could never be made, wherever the parts go in the meantime.

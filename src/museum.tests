@@ -110,3 +110,16 @@ pub fn new_hall() -> Hall {
     press_valve: new_part(press_slot, in_slot(press_slot)),
   }
 }
+
+// The volunteer proposes the moves. Returns the swap's id.
+pub fn Hall.propose(self, moves: [(Int, Place)]) -> Int { created(propose(@vic, moves)) }
+
+pub fn Hall.approve(self, swap: Int) -> Reply { @cora.post("/swaps/{swap}/approve", "") }
+
+// Proposes the moves, and returns the reply to their approval.
+pub fn Hall.swap(self, moves: [(Int, Place)]) -> Reply { @approve(@propose(moves)) }
+
+// The moves by which the two machines' valves change places.
+pub fn Hall.exchange(self) -> List<(Int, Place)> {
+  [(@loom_valve, in_slot(@press_slot)), (@press_valve, in_slot(@loom_slot))]
+}

@@ -64,7 +64,7 @@ fn add_part(curator: Curator, edit tx: Tx, new: NewPart) -> Created<Part> {
     on conflict (home_slot_id) do nothing returning id
     """)
     else fail error.conflict("that slot has an original part already", code: "home_taken")
-  _ = moving.make_moves(curator, edit tx, Map.of_pairs([(id, new.place)]))
+  moving.make_moves(curator, edit tx, Map.of_pairs([(id, new.place)]))
   Created(find(edit tx, id))
 }
 

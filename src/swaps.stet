@@ -7,7 +7,9 @@ import server/db { Page, Tx }
 import server/http { Created }
 import server/row
 import server/verbs { Verbs }
-import ./access { AccountId, MaybeCurator, Member, PartId, SlotId, SwapId, SwapMoves }
+import ./access {
+  AccountId, Curator, MaybeCurator, Member, PartId, SlotId, SwapId, SwapMoves, Swaps,
+}
 import ./fields { Name, Paging }
 import ./layout { Moves, Place }
 import ./moving
@@ -18,6 +20,9 @@ pub fn add_routes(edit router: http.Router<Text>) {
 
   // This has room for the most moves, each to a shelf with the longest name.
   router.with(http.Options { max_body: 2 << 20 }, group => group.change("POST /swaps", propose))
+  router.change("POST /swaps/:id/approve", approve)
+  router.change("POST /swaps/:id/reject", reject)
+  router.change("POST /swaps/:id/withdraw", withdraw)
 }
 
 type Status = proposed | approved | rejected | withdrawn
@@ -30,29 +35,46 @@ data Summary is Row {
   note: Text,
   proposed_by: AccountId,
   proposed_at: Moment,
+  closed_by: AccountId?,
+  closed_at: Moment?,
 }
 
 Summary is Json { writes_null = true }
 
-data Move is Json { part_id: PartId, to: Place }
-data MoveRow is Row { position: Int, part_id: PartId, to_slot_id: SlotId?, to_shelf: Name? }
+// Only an approved swap's moves have a `from`, which is where the part was at that moment.
+data Move is Json { part_id: PartId, from: Place?, to: Place }
+
+data MoveRow is Row {
+  position: Int,
+  part_id: PartId,
+  from_slot_id: SlotId? = none,
+  from_shelf: Name? = none,
+  to_slot_id: SlotId?,
+  to_shelf: Name?,
+}
+
 data Swap is Json { summary: format.Flat<Summary>, moves: List<Move> }
 
-// Someone else's swap gets 404, unless the caller is a curator.
-fn show_swap(caller: MaybeCurator, edit tx: Tx, id: SwapId) -> Swap {
-  summary = error.found(tx.find<Summary>(access.visible_swaps(caller), id))
+// Fails with 404 unless the swap is one of `swaps`.
+fn find(edit tx: Tx, swaps: sql.Rows<Swaps>, moves: sql.Rows<SwapMoves>, id: SwapId) -> Swap {
+  summary = error.found(tx.find<Summary>(swaps, id))
+  rows = tx.all<MoveRow>("select * from {moves} where swap_id = {id} order by position")
   Swap {
     summary: format.Flat(summary),
-    moves: load_moves(edit tx, access.visible_moves(caller), id),
+    moves: rows.map(move => Move {
+      part_id: move.part_id,
+      from: if summary.status == :approved {
+        moving.stored_place(move.from_slot_id, move.from_shelf)
+      } else {
+        none
+      },
+      to: moving.stored_place(move.to_slot_id, move.to_shelf),
+    }),
   }
 }
 
-fn load_moves(edit tx: Tx, rows: sql.Rows<SwapMoves>, id: SwapId) -> List<Move> {
-  stored = tx.all<MoveRow>("select * from {rows} where swap_id = {id} order by position")
-  stored.map(move => Move {
-    part_id: move.part_id,
-    to: moving.stored_place(move.to_slot_id, move.to_shelf),
-  })
+fn show_swap(caller: MaybeCurator, edit tx: Tx, id: SwapId) -> Swap {
+  find(edit tx, access.visible_swaps(caller), access.visible_moves(caller), id)
 }
 
 data Filter is http.Query { status: Status? }
@@ -64,12 +86,14 @@ fn list_swaps(caller: MaybeCurator, filter: Filter, paging: Paging) -> Page<Summ
 }
 
 type Note = Text where it.char_count() <= 2_000
-type MoveList = List<Move> where 1 <= it.size <= 500, "must have 1 to 500 moves"
+data NewMove is Json { part_id: PartId, to: Place }
+type MoveList = List<NewMove> where 1 <= it.size <= 500, "must have 1 to 500 moves"
 data Proposal is Json { note: Note = "", moves: MoveList }
 
 // A proposal reserves nothing, and is refused only if it could never be approved.
 fn propose(member: Member, edit tx: Tx, new: Proposal) -> Created<Swap> {
-  moving.check_possible(edit tx, by_part(new.moves))
+  moves = by_part(new.moves)
+  moving.check_possible(edit tx, moves)
 
   summary = row.required(
     tx.execute_one<Summary>(
@@ -87,10 +111,13 @@ fn propose(member: Member, edit tx: Tx, new: Proposal) -> Created<Swap> {
   })
 
   _ = tx.insert_all(access.own_moves(member, summary.id), rows)
-  Created(Swap { summary: format.Flat(summary), moves: new.moves })
+  Created(Swap {
+    summary: format.Flat(summary),
+    moves: moves.map((part_id, to) => Move { part_id, from: none, to }),
+  })
 }
 
-fn by_part(list: [Move]) -> Moves {
+fn by_part(list: [NewMove]) -> Moves {
   var moves = Moves()
   for move in list {
     if moves.has(move.part_id) {
@@ -101,4 +128,47 @@ fn by_part(list: [Move]) -> Moves {
   }
 
   moves
+}
+
+// Judges the moves by where the parts are now. If they can't all be made, the transaction is rolled
+// back, so the swap stays proposed and may be approved later.
+fn approve(curator: Curator, edit tx: Tx, id: SwapId) -> Swap {
+  (swaps, moves) = (access.swaps_for(curator), access.moves_for(curator))
+  swap = find(edit tx, swaps.read_only(), moves.read_only(), id)
+  _ = close(edit tx, swaps, id, :approved, by: curator.id)
+
+  tx.execute("""
+    update {moves} set (from_slot_id, from_shelf) = (
+      select part.slot_id, part.shelf from {access.parts()} where part.id = swap_move.part_id)
+    where swap_id = {id}
+    """)
+  moving.make_moves(curator, edit tx, Map.of(swap.moves, move => (move.part_id, copy move.to)))
+  find(edit tx, swaps.read_only(), moves.read_only(), id)
+}
+
+fn reject(curator: Curator, edit tx: Tx, id: SwapId) -> Summary {
+  close(edit tx, access.swaps_for(curator), id, :rejected, by: curator.id)
+}
+
+fn withdraw(member: Member, edit tx: Tx, id: SwapId) -> Summary {
+  close(edit tx, access.own_swaps(member), id, :withdrawn, by: member.id)
+}
+
+// Ends a swap that's still proposed. Fails with 404 unless it's one of `swaps`.
+fn close<W: sql.Ownership>(
+  edit tx: Tx,
+  swaps: sql.Writable<Swaps, W>,
+  id: SwapId,
+  status: Status,
+  by: Str,
+) -> Summary {
+  current = error.found(tx.find<Summary>(swaps, id)).status
+  if current != :proposed {
+    fail error.conflict("the swap is {current} already", code: "swap_closed")
+  }
+
+  row.required(tx.execute_one<Summary>("""
+    update {swaps} set status = {status}, closed_by = {access.account_id(by)}, closed_at = now()
+    where id = {id} returning *
+    """))
 }

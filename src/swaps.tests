@@ -1,4 +1,7 @@
+import json
+import tasks
 import server/scenarios
+import server/test_db
 import ./museum {
   created, in_slot, is_refusal, new_hall, new_person, new_slot, place_of, with_server,
 }
@@ -52,5 +55,123 @@ test "curators see every swap, and a volunteer only their own" {
 
     expect wes.get("/swaps").int_at("items.size") == 0
     expect wes.get("/swaps/{id}").status() == 404
+  })
+}
+
+test "approval exchanges two parts, and records who moved them from where" {
+  with_server(() => {
+    hall = new_hall()
+    id = hall.propose(hall.exchange())
+    expect hall.vic.post("/swaps/{id}/approve", "").status() == 403
+
+    swap = hall.approve(id)
+    expect swap.text_at("status") == "approved"
+    expect swap.int_at("closed_by") == hall.cora.get("/me").int_at("id")
+    expect swap.int_at("moves.0.from.slot") == hall.loom_slot
+    expect place_of(hall.loom_valve) == in_slot(hall.press_slot)
+    expect place_of(hall.press_valve) == in_slot(hall.loom_slot)
+  })
+}
+
+fn all_rows() -> List<List<Text?>> {
+  test_db.rows("select * from part order by id")
+    + test_db.rows("select * from swap order by id")
+    + test_db.rows("select * from swap_move order by swap_id, position")
+}
+
+test "a swap with one blocked move changes nothing, and may be approved later" {
+  with_server(() => {
+    hall = new_hall()
+    id = hall.propose([(hall.loom_valve, :shelf("B")), (hall.spare, in_slot(hall.press_slot))])
+    before = all_rows()
+    expect is_refusal(hall.approve(id), 409, "slot_taken")
+    expect all_rows() == before
+
+    expect hall.swap([(hall.press_valve, :shelf("C"))]).status() == 200
+    expect hall.approve(id).status() == 200
+    expect place_of(hall.loom_valve) == :shelf("B")
+    expect place_of(hall.spare) == in_slot(hall.press_slot)
+  })
+}
+
+test "a swap is judged by where the parts are at approval, and not at proposal" {
+  with_server(() => {
+    hall = new_hall()
+    empty = in_slot(new_slot(hall.loom, "bypass"))
+    (fill, shelve) =
+      (hall.propose([(hall.press_valve, empty)]), hall.propose([(hall.spare, :shelf("B"))]))
+    expect hall.swap([(hall.spare, empty)]).status() == 200
+
+    expect is_refusal(hall.approve(fill), 409, "slot_taken")
+    expect hall.approve(shelve).json_at("moves.0.from") == json.encode(empty)
+  })
+}
+
+test "a swap is closed once, by a curator or by whoever proposed it" {
+  with_server(() => {
+    (hall, wes) = (new_hall(), new_person("wes", "volunteer"))
+    (person, action, status) = each(
+      (hall.cora, "approve", "approved"),
+      (hall.cora, "reject", "rejected"),
+      (hall.vic, "withdraw", "withdrawn"),
+    )
+    id = hall.propose([(hall.spare, :shelf("B"))])
+    expect wes.post("/swaps/{id}/withdraw", "").status() == 404
+    expect hall.vic.post("/swaps/{id}/reject", "").status() == 403
+    expect person.post("/swaps/{id}/{action}", "").text_at("status") == status
+
+    expect is_refusal(hall.approve(id), 409, "swap_closed")
+    expect is_refusal(hall.cora.post("/swaps/{id}/reject", ""), 409, "swap_closed")
+    expect is_refusal(hall.vic.post("/swaps/{id}/withdraw", ""), 409, "swap_closed")
+    expect place_of(hall.spare) == :shelf(if action == "approve" { "B" } else { "A" })
+  })
+}
+
+test "when two swaps for one slot are approved at once, only one happens" {
+  with_server(() => {
+    hall = new_hall()
+    empty = in_slot(new_slot(hall.loom, "bypass"))
+    parts = [hall.spare, hall.press_valve]
+    ids = parts.map(part => hall.propose([(part, empty)]))
+
+    replies = simulate(only: [], () => tasks.map_index(2, at => hall.approve(ids[at])))
+    winner = if replies[0].status() == 200 { 0 } else { 1 }
+    expect replies[winner].status() == 200 and place_of(parts[winner]) == empty
+    expect is_refusal(replies[1 - winner], 409, "slot_taken")
+  })
+}
+
+test "when a swap is approved and withdrawn at once, only one of those happens" {
+  with_server(() => {
+    hall = new_hall()
+    id = hall.propose([(hall.spare, :shelf("B"))])
+    (approval, withdrawal) = simulate(
+      only: [],
+      () => tasks.all(() => hall.approve(id), () => hall.vic.post("/swaps/{id}/withdraw", "")),
+    )
+
+    is_approved = approval.status() == 200
+    expect is_approved or withdrawal.status() == 200
+    expect is_refusal(if is_approved { withdrawal } else { approval }, 409, "swap_closed")
+    expect place_of(hall.spare) == :shelf(if is_approved { "B" } else { "A" })
+  })
+}
+
+test "whatever fails during an approval, the swap is whole or untouched, and a retry finishes it" {
+  set_time_limit(5m)
+  with_server(() => {
+    hall = new_hall()
+    path = "/swaps/{hall.propose(hall.exchange())}"
+    cora = hall.cora.with_header("idempotency-key", "k")
+    reply = simulate(() => cora.post("{path}/approve", ""))
+
+    is_approved = hall.cora.get(path).text_at("status") == "approved"
+    if reply.end is :status(200) { expect is_approved }
+    (loom, press) = (in_slot(hall.loom_slot), in_slot(hall.press_slot))
+    places = (place_of(hall.loom_valve), place_of(hall.press_valve))
+    expect places == if is_approved { (press, loom) } else { (loom, press) }
+
+    expect cora.post("{path}/approve", "").status() == 200
+    expect (place_of(hall.loom_valve), place_of(hall.press_valve)) == (press, loom)
   })
 }
