@@ -12,6 +12,7 @@ import server/http
 import ./access { Role }
 import ./accounts
 import ./database
+import ./originals
 import ./swaps
 import ./parts
 import ./machines
@@ -21,6 +22,7 @@ fn add_routes(edit router: http.Router<Text>) {
   machines.add_routes(edit router)
   parts.add_routes(edit router)
   swaps.add_routes(edit router)
+  originals.add_routes(edit router)
   router.health("/healthz", () => true)
 }
 

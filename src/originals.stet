@@ -1,0 +1,49 @@
+// Which of its original parts a machine is missing, and where they are.
+import format
+import json { Json }
+import sql { Row }
+import server/db { Page, Tx }
+import server/http
+import server/verbs { Verbs }
+import ./access { Curator, MachineId, PartRow }
+import ./fields { Paging }
+import ./machines
+import ./parts { Part }
+
+pub fn add_routes(edit router: http.Router<Text>) {
+  router.query("GET /machines/:id/missing", list_missing)
+}
+
+// A part whose home is in the machine, and that's on a shelf or in another machine. One that's in
+// another of its own machine's slots isn't missing.
+pub fn missing_from(machine: MachineId) -> sql.Rows<MissingRow> {
+  """
+    select part.*, host.id as machine_id, host.name as machine_name, slot.name as slot_name
+    from {access.parts()}
+    left join {access.slots()} on slot.id = part.slot_id
+    left join (select * from {access.machines()}) host on host.id = slot.machine_id
+    where part.home_slot_id in (
+        select slot.id from {access.slots()} where slot.machine_id = {machine})
+      and slot.machine_id is distinct from {machine}
+    """
+}
+
+// Where a missing part is installed. These are all null if it's on a shelf.
+pub data FoundIn is Row { machine_id: MachineId?, machine_name: Text?, slot_name: Text? }
+pub data MissingRow is Row { part: PartRow, found_in: FoundIn }
+
+data Missing { part: format.Flat<Part>, found_in: FoundIn? }
+FoundIn is Json
+Missing is Json { writes_null = true }
+
+fn list_missing(_: Curator, edit tx: Tx, id: MachineId, paging: Paging) -> Page<Missing> {
+  machine = machines.find(edit tx, id)
+  page = tx.page<MissingRow>(missing_from(machine.id), "id", paging.page())
+  Page {
+    items: page.items.map(row => Missing {
+      part: format.Flat(Part.of_row(row.part)),
+      found_in: if row.part.slot_id is none { none } else { row.found_in },
+    }),
+    next: page.next,
+  }
+}
