@@ -159,6 +159,28 @@ pub fn parts_for(curator: Curator) -> sql.Writable<Parts, sql.Everyone> {
   Parts.whole().for_staff(curator)
 }
 
+// ## Loans
+// Anyone who's signed in may know that a machine is away. Only curators see who has it.
+
+pub type Loans {}
+pub type LoanId = Id<Loans>
+pub data LentMachine is Row { machine_id: MachineId }
+
+Loans is tables.Shared { name = "loan" }
+
+pub Loans is row_ids.Table {
+  Key = Int
+  fn column() -> row_ids.Column { Loans.whole().ids_in("id") }
+}
+
+pub fn lent_machines() -> sql.Rows<LentMachine> {
+  "select machine_id from {Loans.rows()} where returned_at is null"
+}
+
+pub fn loans_for(curator: Curator) -> sql.Writable<Loans, sql.Everyone> {
+  Loans.whole().for_staff(curator)
+}
+
 // ## Swaps
 // A swap belongs to whoever proposed it. Curators see them all.
 

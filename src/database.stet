@@ -102,5 +102,32 @@ pub Migrations is db.Schema {
         """,
     ),
     db_rules.on_update("swap_is_closed_once", "swap", "old.status = 'proposed'"),
+    db.step(
+      "create_loan",
+      """
+        create table loan (
+          id bigserial primary key,
+          machine_id bigint not null references machine,
+          borrower text not null,
+          lent_by bigint not null references account,
+          lent_at timestamptz not null default now(),
+          returned_at timestamptz);
+        create index loan_by_machine on loan (machine_id, id);
+        create unique index one_loan_at_a_time on loan (machine_id) where returned_at is null
+        """,
+    ),
+
+    // This is checked when a loan begins, and again whenever one of the machine's parts is written.
+    db_rules.always(
+      "lent_machine_has_its_originals",
+      "loan",
+      """
+        returned_at is not null or not exists (
+          select 1 from slot home join part on part.home_slot_id = home.id
+          where home.machine_id = loan.machine_id and not exists (
+            select 1 from slot here
+            where here.id = part.slot_id and here.machine_id = loan.machine_id))
+        """,
+    ),
   ]
 }

@@ -66,3 +66,22 @@ test "a closed swap is never opened again" {
     ),
   )
 }
+
+test "a lent machine has all of its originals, and one loan" {
+  lend: Sql = "insert into loan (machine_id, borrower, lent_by) values (1, 'Mill', 1)"
+  rule = "lent_machine_has_its_originals"
+  museum.with_rows([collection], () => {
+    expect refusal("update part set slot_id = 4 where id = 1") is none
+    expect_refused(rule, lend)
+    expect refusal("update part set slot_id = 1 where id = 1") is none
+    expect refusal(lend) is none
+
+    expect_refused("one_loan_at_a_time", lend)
+    expect_refused(rule, "update part set slot_id = 4 where id = 1")
+    expect_refused(rule, "update part set slot_id = null, shelf = 'A' where id = 1")
+    expect_refused(
+      rule,
+      "insert into part (id, name, part_type, home_slot_id, shelf) values (4, 'B', 'belt', 3, 'A')",
+    )
+  })
+}

@@ -20,7 +20,7 @@ pub fn Place.shelf_name(self) -> Name? {
 pub type Moves = Map<PartId, Place>
 
 pub data Part { part_type: Text, place: Place }
-pub data Slot { part_type: Text }
+pub data Slot { part_type: Text, is_on_loan: Bool }
 
 // The collection as it stands, or the share of it that some moves touch: their parts, the slots
 // that those leave and enter, and the parts that are in those slots.
@@ -32,6 +32,7 @@ pub type Obstacle =
   | wrong_type(SlotId)
   | slot_named_twice(SlotId)
   | slot_taken(SlotId)
+  | on_loan(SlotId)
 
 // ## The rules
 
@@ -56,13 +57,27 @@ spec fn Layout.leaves_no_slot_shared(self, moves: Moves) -> Bool {
   }
 }
 
+// Each slot of a lent machine holds just what it did before.
+spec fn Layout.leaves_loans_alone(self, moves: Moves) -> Bool {
+  every slot_id, slot in @slots {
+    every id, part in @parts {
+      if slot.is_on_loan {
+        (part.place == :slot(slot_id)) == ((moves.get(id) else part.place) == :slot(slot_id))
+      }
+    }
+  }
+}
+
 // ## Judging moves
 
 // Returns a reason why the moves can't be made now, or none if they can.
 pub fn Layout.obstacle(self, moves: Moves) -> Obstacle? {
-  claim (result is none) == (@all_fit(moves) and @leaves_no_slot_shared(moves))
+  claim (result is none)
+    == (@all_fit(moves) and @leaves_no_slot_shared(moves) and @leaves_loans_alone(moves))
 
-  @misfit(moves) else shared_slot(@places_after(moves)).map(id => Obstacle.slot_taken(id))
+  @misfit(moves)
+    else @disturbed_loan(moves).map(id => Obstacle.on_loan(id))
+    else shared_slot(@places_after(moves)).map(id => Obstacle.slot_taken(id))
 }
 
 // Returns a reason why the moves could never be made, wherever the parts go in the meantime.
@@ -84,6 +99,24 @@ fn Layout.misfit(self, moves: Moves) -> Obstacle? {
   }
 
   none
+}
+
+// Returns a lent machine's slot that a part would leave or enter.
+fn Layout.disturbed_loan(self, moves: Moves) -> SlotId? {
+  claim (result is none) == @leaves_loans_alone(moves)
+
+  for id, part in @parts {
+    to = moves.get(id) else continue
+    if to == part.place { continue }
+    if (@lent_slot(part.place) else @lent_slot(to)) is some(slot_id) { return slot_id }
+  }
+
+  none
+}
+
+fn Layout.lent_slot(self, place: Place) -> SlotId? {
+  id = try place.slot_id()
+  if (try @slots.get(id)).is_on_loan { id } else { none }
 }
 
 fn Layout.places_after(self, moves: Moves) -> Map<PartId, Place> {

@@ -8,10 +8,10 @@ fn workshop() -> Layout {
       (PartId(3), Part { part_type: "valve", place: :shelf("A") }),
     ]),
     slots: Map.of_pairs([
-      (SlotId(1), Slot { part_type: "valve" }),
-      (SlotId(2), Slot { part_type: "valve" }),
-      (SlotId(3), Slot { part_type: "valve" }),
-      (SlotId(4), Slot { part_type: "belt" }),
+      (SlotId(1), Slot { part_type: "valve", is_on_loan: false }),
+      (SlotId(2), Slot { part_type: "valve", is_on_loan: false }),
+      (SlotId(3), Slot { part_type: "valve", is_on_loan: false }),
+      (SlotId(4), Slot { part_type: "belt", is_on_loan: false }),
     ]),
   }
 }
@@ -44,4 +44,16 @@ test "a taken slot isn't a flaw, since it may be emptied" {
   expect workshop().flaw(moves_of([(3, slot(2))])) is none
   expect workshop().flaw(moves_of([(3, slot(4))])) == :wrong_type(SlotId(4))
   expect workshop().flaw(moves_of([(1, slot(3)), (2, slot(3))])) == :slot_named_twice(SlotId(3))
+}
+
+test "nothing enters or leaves a lent machine's slots" {
+  var lent = workshop()
+  for id in [1, 3] {
+    lent.slots[SlotId(id)] = Slot { part_type: "valve", is_on_loan: true }
+  }
+
+  expect lent.obstacle(moves_of([(1, :shelf("A"))])) == :on_loan(SlotId(1))
+  expect lent.obstacle(moves_of([(3, slot(3))])) == :on_loan(SlotId(3))
+  expect lent.obstacle(moves_of([(1, slot(1)), (2, :shelf("A"))])) is none
+  expect lent.flaw(moves_of([(1, slot(3))])) is none
 }

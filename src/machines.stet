@@ -17,15 +17,21 @@ pub fn add_routes(edit router: http.Router<Text>) {
   router.change("POST /machines/:id/slots", add_slot)
 }
 
-pub data Machine is Json, Row { id: MachineId, name: Text }
+pub data Machine is Json, Row { id: MachineId, name: Text, is_on_loan: Bool }
 
-// Fails with 404 if there's no such machine.
-pub fn find(edit tx: Tx, id: MachineId) -> Machine {
-  error.found(tx.find<Machine>(access.machines(), id))
+fn machines() -> sql.Rows<Machine> {
+  """
+    select machine.*,
+      machine.id in (select machine_id from {access.lent_machines()}) as is_on_loan
+    from {access.machines()}
+    """
 }
 
+// Fails with 404 if there's no such machine.
+pub fn find(edit tx: Tx, id: MachineId) -> Machine { error.found(tx.find<Machine>(machines(), id)) }
+
 fn list_machines(_: Member, paging: Paging) -> Page<Machine> {
-  db.page<Machine>(access.machines(), "id", paging.page())
+  db.page<Machine>(machines(), "id", paging.page())
 }
 
 fn show_machine(_: Member, edit tx: Tx, id: MachineId) -> Machine { find(edit tx, id) }

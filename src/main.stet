@@ -12,6 +12,7 @@ import server/http
 import ./access { Role }
 import ./accounts
 import ./database
+import ./loans
 import ./originals
 import ./swaps
 import ./parts
@@ -23,6 +24,7 @@ fn add_routes(edit router: http.Router<Text>) {
   parts.add_routes(edit router)
   swaps.add_routes(edit router)
   originals.add_routes(edit router)
+  loans.add_routes(edit router)
   router.health("/healthz", () => true)
 }
 

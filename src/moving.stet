@@ -1,7 +1,8 @@
 // The one way in which parts are moved: load what the moves touch, judge them, and save them.
 import error
+import sql { Row }
 import server/db { Tx }
-import ./access { Curator, PartId, PartRow, SlotId, SlotRow }
+import ./access { Curator, PartId, PartRow, SlotId }
 import ./fields { Name }
 import ./layout { Layout, Moves, Obstacle, Place }
 
@@ -28,9 +29,6 @@ fn load_layout(edit tx: Tx, moves: Moves) -> Layout {
     "select * from {access.parts()} where id = any({moves.keys()}) or slot_id = any({entered})"
   )
 
-  touched = entered + parts.filter_map(part => part.slot_id)
-  slots = tx.all<SlotRow>("select * from {access.slots()} where id = any({touched})")
-
   Layout {
     parts: Map.of(
       parts,
@@ -39,8 +37,23 @@ fn load_layout(edit tx: Tx, moves: Moves) -> Layout {
         layout.Part { part_type: row.part_type, place: stored_place(row.slot_id, row.shelf) },
       ),
     ),
-    slots: Map.of(slots, row => (row.id, layout.Slot { part_type: row.part_type })),
+    slots: load_slots(edit tx, entered + parts.filter_map(part => part.slot_id)),
   }
+}
+
+data SlotState is Row { id: SlotId, part_type: Text, is_on_loan: Bool }
+
+// Leaves out any id that isn't a slot's.
+pub fn load_slots(edit tx: Tx, ids: [SlotId]) -> Map<SlotId, layout.Slot> {
+  rows = tx.all<SlotState>("""
+    select slot.id, slot.part_type,
+      slot.machine_id in (select machine_id from {access.lent_machines()}) as is_on_loan
+    from {access.slots()} where slot.id = any({ids})
+    """)
+  Map.of(
+    rows,
+    row => (row.id, layout.Slot { part_type: row.part_type, is_on_loan: row.is_on_loan }),
+  )
 }
 
 // It's one statement, since halfway through an exchange two parts would share a slot.
@@ -68,5 +81,6 @@ pub fn refusal(obstacle: Obstacle) -> error.Error {
     :slot_named_twice(id) =>
       error.new(422, "two parts are sent to slot {id.value}", code: "slot_named_twice")
     :slot_taken(id) => error.conflict("slot {id.value} holds another part", code: "slot_taken")
+    :on_loan(id) => error.conflict("slot {id.value} is in a lent machine", code: "on_loan")
   }
 }

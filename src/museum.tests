@@ -123,3 +123,7 @@ pub fn Hall.swap(self, moves: [(Int, Place)]) -> Reply { @approve(@propose(moves
 pub fn Hall.exchange(self) -> List<(Int, Place)> {
   [(@loom_valve, in_slot(@press_slot)), (@press_valve, in_slot(@loom_slot))]
 }
+
+pub fn Hall.lend(self, machine: Int) -> Reply {
+  @cora.post("/loans", json.object().put("machine_id", machine).put("borrower", "Mill").finish())
+}

@@ -4,7 +4,7 @@ import json { Json }
 import server/db { Page, Tx }
 import server/http { Created }
 import server/verbs { Verbs }
-import ./access { Curator, MachineId, Member, PartId, PartRow, SlotId, SlotRow }
+import ./access { Curator, MachineId, Member, PartId, PartRow, SlotId }
 import ./fields { Name, Paging }
 import ./layout { Place }
 import ./moving
@@ -69,6 +69,10 @@ fn add_part(curator: Curator, edit tx: Tx, new: NewPart) -> Created<Part> {
 }
 
 fn check_home(edit tx: Tx, id: SlotId, part_type: Str) {
-  home = tx.find<SlotRow>(access.slots(), id) else fail moving.refusal(:unknown_slot(id))
+  slots = moving.load_slots(edit tx, [id])
+  home = slots.get(id) else fail moving.refusal(:unknown_slot(id))
   if home.part_type != part_type { fail moving.refusal(:wrong_type(id)) }
+
+  // A lent machine can't gain an original, since it wouldn't have that one in it.
+  if home.is_on_loan { fail moving.refusal(:on_loan(id)) }
 }

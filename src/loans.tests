@@ -1,0 +1,107 @@
+import tasks
+import server/scenarios
+import ./layout { Place }
+import ./museum {
+  created, in_slot, is_refusal, new_hall, new_slot, place_of, register, with_server,
+}
+
+with scenarios
+
+test "a machine is lent only once its originals are back" {
+  with_server(() => {
+    hall = new_hall()
+    expect hall.swap(hall.exchange()).status() == 200
+    expect is_refusal(hall.lend(hall.loom), 409, "parts_missing")
+
+    // A full slot isn't enough, and nor is having the original on a shelf.
+    shelve = [(hall.loom_valve, Place.shelf("B"))]
+    expect hall.swap(shelve).status() == 200
+    expect is_refusal(hall.lend(hall.loom), 409, "parts_missing")
+
+    restore = [(hall.loom_valve, in_slot(hall.loom_slot)), (hall.press_valve, Place.shelf("B"))]
+    expect hall.swap(restore).status() == 200
+    expect hall.lend(hall.loom).status() == 201
+    expect hall.vic.get("/machines/{hall.loom}").json_at("is_on_loan") == "true"
+    expect hall.vic.get("/machines/{hall.press}").json_at("is_on_loan") == "false"
+  })
+}
+
+test "a lent machine keeps its parts until it returns" {
+  with_server(() => {
+    hall = new_hall()
+    (bypass, exchange) = (new_slot(hall.loom, "bypass"), hall.propose(hall.exchange()))
+    loan = created(hall.lend(hall.loom))
+
+    expect is_refusal(hall.approve(exchange), 409, "on_loan")
+    expect is_refusal(hall.swap([(hall.loom_valve, :shelf("B"))]), 409, "on_loan")
+    expect is_refusal(hall.swap([(hall.loom_valve, in_slot(bypass))]), 409, "on_loan")
+    expect is_refusal(hall.swap([(hall.spare, in_slot(bypass))]), 409, "on_loan")
+    expect is_refusal(register(none, in_slot(bypass)), 409, "on_loan")
+
+    // This would be an original that isn't in it.
+    expect is_refusal(register(bypass, :shelf("B")), 409, "on_loan")
+
+    expect hall.cora.post("/loans/{loan}/return", "").status() == 200
+    expect hall.approve(exchange).status() == 200
+  })
+}
+
+test "an old loan's return doesn't end a later one" {
+  with_server(() => {
+    hall = new_hall()
+    first = created(hall.lend(hall.loom))
+    expect is_refusal(hall.lend(hall.loom), 409, "on_loan")
+    expect hall.cora.post("/loans/{first}/return", "").status() == 200
+
+    (second, other) = (created(hall.lend(hall.loom)), created(hall.lend(hall.press)))
+    expect is_refusal(hall.cora.post("/loans/{first}/return", ""), 409, "loan_ended")
+    expect hall.cora.get("/loans?status=out").int_at("items.0.id") == second
+    expect hall.cora.get("/loans?status=returned").int_at("items.size") == 1
+    expect hall.cora.get("/loans?machine_id={hall.press}").int_at("items.0.id") == other
+
+    expect hall.lend(99).status() == 404
+    expect hall.cora.post("/loans/99/return", "").status() == 404
+  })
+}
+
+test "when a loan races a swap that takes an original, only one happens" {
+  with_server(() => {
+    hall = new_hall()
+    id = hall.propose([(hall.loom_valve, :shelf("B"))])
+    (loan, swap) =
+      simulate(only: [], () => tasks.all(() => hall.lend(hall.loom), () => hall.approve(id)))
+
+    if loan.status() == 201 {
+      expect is_refusal(swap, 409, "on_loan")
+      expect place_of(hall.loom_valve) == in_slot(hall.loom_slot)
+    } else {
+      expect is_refusal(loan, 409, "parts_missing") and swap.status() == 200
+    }
+  })
+}
+
+test "when a loan races the registration of a loose original, only one happens" {
+  with_server(() => {
+    hall = new_hall()
+    bypass = new_slot(hall.loom, "bypass")
+    (loan, part) = simulate(
+      only: [],
+      () => tasks.all(() => hall.lend(hall.loom), () => register(bypass, :shelf("B"))),
+    )
+
+    if loan.status() == 201 {
+      expect is_refusal(part, 409, "on_loan")
+    } else {
+      expect is_refusal(loan, 409, "parts_missing") and part.status() == 201
+    }
+  })
+}
+
+test "when a machine is lent twice at once, only one loan is made" {
+  with_server(() => {
+    hall = new_hall()
+    replies = simulate(only: [], () => tasks.map_index(2, _ => hall.lend(hall.loom)))
+    expect replies.any(reply => reply.status() == 201)
+    expect replies.any(reply => is_refusal(reply, 409, "on_loan"))
+  })
+}
