@@ -1,0 +1,62 @@
+import server/access_test { Customer }
+import server/scenarios
+import server/test_db
+import ./museum {
+  admin, created, in_slot, new_machine, new_part, new_person, new_slot, with_server,
+}
+
+with scenarios
+
+fn set_up_volunteer(name: Str) -> Customer {
+  (volunteer, curator) = (new_person(name, "volunteer"), new_person("curator", "curator"))
+  (machine, lent) = (new_machine("machine of {name}"), new_machine("lent for {name}"))
+  slot = new_slot(machine, "inlet")
+  part = new_part(slot, :shelf("A"))
+  _ = created(curator.post("/loans", "\{\"machine_id\":{lent},\"borrower\":\"The Old Mill\"}"))
+
+  for _ in 0..2 {
+    moves = "[\{\"part_id\":{part},\"to\":\{\"slot\":{slot}}}]"
+    _ = created(volunteer.post("/swaps", "\{\"note\":\"from {name}\",\"moves\":{moves}}"))
+  }
+
+  _ = volunteer.get("/swaps?after={volunteer.get("/swaps?limit=1").text_at("next")}")
+
+  Customer {
+    people: [volunteer],
+    staff: [admin(), curator],
+    staff_only: [
+      "/accounts/*",
+      "/loans/*",
+      "POST /machines/*",
+      "GET /machines/:id/missing",
+      "POST /parts",
+      "POST /swaps/:id/approve",
+      "POST /swaps/:id/reject",
+    ],
+    never_changes: [
+      ([volunteer], "select * from part"),
+      ([volunteer], "select * from loan"),
+      ([volunteer], "select * from swap where status = 'approved'"),
+    ],
+    never_sees: [([volunteer], "select borrower from loan")],
+  }
+}
+
+// This finds each route by itself, including any that's added later.
+test "no route lets a volunteer move a part, lend a machine or reach another's swap" {
+  set_time_limit(5m)
+  access_test.run(
+    with_server,
+    set_up_volunteer,
+    [
+      :shared("GET /machines"),
+      :shared("GET /machines/:id"),
+      :shared("GET /machines/:id/slots"),
+      :shared("GET /parts/*"),
+      // The collection is the same for everyone, so anyone may name any part or slot.
+      :shared_input("POST /swaps", "part_id"),
+      :shared_input("POST /swaps", "slot"),
+    ],
+    read_rows: test_db.rows,
+  )
+}

@@ -1,0 +1,208 @@
+// Runs generated days at the museum on the server and on a plain model of the spec, and compares
+// every reply and what each leaves behind. The model calls none of the server's code.
+import json
+import random
+import server/scenarios { Reply }
+import ./museum { admin, in_slot }
+
+with scenarios
+
+table Machine | id: Int {
+  loom        | 1
+  press       | 2
+}
+
+table Slot    | id: Int | machine: Machine | takes: Str {
+  loom_left   | 1       | :loom            | "valve"
+  loom_right  | 2       | :loom            | "valve"
+  loom_drive  | 3       | :loom            | "belt"
+  press_left  | 4       | :press           | "valve"
+  press_right | 5       | :press           | "valve"
+}
+
+table Part    | id: Int | kind: Str | home: Slot? {
+  loom_valve  | 1       | "valve"   | :loom_left
+  loom_belt   | 2       | "belt"    | :loom_drive
+  press_valve | 3       | "valve"   | :press_left
+  spare_valve | 4       | "valve"   | none
+}
+
+// A place of none is the shelf.
+type Move = (Part, Slot?)
+data Moves { first: Move, second: Move?, third: Move? }
+
+fn Moves.list(self) -> List<Move> { [some(@first), @second, @third].filter_map(move => move) }
+
+type Action =
+  | propose(Moves)
+  | approve_oldest
+  | swap_now(Moves)
+  | exchange(Part, Part)
+  | send_home(Machine)
+  | lend(Machine)
+  | bring_back(Machine)
+
+type Actions = List<Action> where it.size <= 14
+
+type Model {
+  places: List<Slot?> = Part.all.map(part => part.home),
+  loans: Map<Machine, Int> = Map(),
+  waiting: List<(Int, List<Move>)> = [],
+}
+
+fn Model.missing(self, machine: Machine) -> List<Part> {
+  Part.all.filter(part => part.home?.machine == machine and @places[Int(part)]?.machine != machine)
+}
+
+fn holders(places: [Slot?], slot: Slot) -> List<Part> {
+  Part.all.filter(part => places[Int(part)] == slot)
+}
+
+fn is_sensible(moves: [Move]) -> Bool {
+  moves.all(
+    ((part, to)) => moves.count(other => other.0 == part) == 1 and match to {
+      some(slot) => slot.takes == part.kind and moves.count(other => other.1 == slot) == 1
+      none => true
+    }
+  )
+}
+
+fn send(moves: [Move]) -> Reply {
+  museum.propose(
+    admin(),
+    moves.map(
+      ((part, to)) => (
+        part.id,
+        match to {
+          some(slot) => in_slot(slot.id)
+          none => :shelf("A")
+        },
+      )
+    ),
+  )
+}
+
+// Returns the swap's id, unless it's refused.
+fn propose(moves: [Move]) -> Int? {
+  reply = send(moves)
+  expect reply.status() == if is_sensible(moves) { 201 } else { 422 }
+  if is_sensible(moves) { reply.int_at("id") } else { none }
+}
+
+// A swap that's refused goes to the back of the line.
+fn Model.approve(edit self, id: Int, moves: [Move]) {
+  var after = copy @places
+  for (part, to) in moves { after[Int(part)] = to }
+  is_allowed = Slot.all.all(slot => {
+    holders(after, slot).size <= 1
+      and (not @loans.has(slot.machine) or holders(after, slot) == holders(@places, slot))
+  })
+
+  expect admin().post("/swaps/{id}/approve", "").status() == if is_allowed { 200 } else { 409 }
+  if is_allowed { @places = after } else { @waiting.push((id, copy moves)) }
+}
+
+fn Model.swap_now(edit self, moves: [Move]) {
+  if propose(moves) is some(id) { @approve(id, moves) }
+}
+
+fn Model.take_action(edit self, action: Action) {
+  match action {
+    :propose(moves) => if propose(moves.list()) is some(id) { @waiting.push((id, moves.list())) }
+    :approve_oldest => if not @waiting.is_empty() {
+      (id, moves) = @waiting.remove(0)
+      @approve(id, moves)
+    }
+    :swap_now(moves) => @swap_now(moves.list())
+    :exchange(a, b) => @swap_now([(a, @places[Int(b)]), (b, @places[Int(a)])])
+    :send_home(machine) => @swap_now(
+      Part.all.filter(part => part.home?.machine == machine).map(part => (part, part.home))
+    )
+    :lend(machine) => {
+      body = json.object().put("machine_id", machine.id).put("borrower", "Mill").finish()
+      reply = admin().post("/loans", body)
+      is_clear = @missing(machine).is_empty() and not @loans.has(machine)
+      expect reply.status() == if is_clear { 201 } else { 409 }
+      if is_clear { @loans[machine] = reply.int_at("id") }
+    }
+    :bring_back(machine) => if @loans.swap_remove(machine) is some(id) {
+      expect admin().post("/loans/{id}/return", "").status() == 200
+    }
+  }
+}
+
+fn Model.compare_with_server(self) {
+  parts = admin().get("/parts")
+  for at, place in @places {
+    expect parts.json_at("items.{at}.place") == match place {
+      some(slot) => "\{\"slot\":{slot.id}}"
+      none => `{"shelf":"A"}`
+    }
+  }
+
+  for machine in Machine.all {
+    reply = admin().get("/machines/{machine.id}/missing")
+    listed = List.filled_by(reply.int_at("items.size"), at => reply.int_at("items.{at}.id"))
+    expect listed == @missing(machine).map(part => part.id)
+    if @loans.has(machine) { expect listed.is_empty() }
+  }
+}
+
+fn register_collection() {
+  for machine in Machine.all { expect museum.new_machine(machine.name) == machine.id }
+  for slot in Slot.all {
+    expect museum.new_slot(slot.machine.id, slot.name, slot.takes) == slot.id
+  }
+
+  for part in Part.all {
+    home = part.home?.id
+    expect museum.new_part(home, home.map(in_slot) else :shelf("A"), part.kind) == part.id
+  }
+}
+
+fn play(actions: [Action]) {
+  museum.with_server(() => {
+    register_collection()
+    var model = Model {}
+    for action in actions {
+      model.take_action(action)
+      model.compare_with_server()
+    }
+  })
+}
+
+test "the server agrees with a plain model of the spec" (actions: Actions) {
+  set_time_limit(5m)
+  play(actions)
+}
+
+fn pick<T: Copy + Owned>(edit rng: random.Rng, choices: [T]) -> T {
+  choices[rng.below(choices.size)]
+}
+
+fn random_move(edit rng: random.Rng) -> Move {
+  (pick(edit rng, Part.all), Slot.all.get(rng.below(Slot.all.size + 2)))
+}
+
+fn random_action(edit rng: random.Rng) -> Action {
+  second = if rng.below(2) == 0 { some(random_move(edit rng)) } else { none }
+  moves = Moves { first: random_move(edit rng), second, third: none }
+  machine = pick(edit rng, Machine.all)
+  match rng.below(9) {
+    0 => :propose(moves)
+    1 => :approve_oldest
+    2 | 3 | 4 => :swap_now(moves)
+    5 => :exchange(pick(edit rng, Part.all), pick(edit rng, Part.all))
+    6 => :send_home(machine)
+    7 => :lend(machine)
+    else => :bring_back(machine)
+  }
+}
+
+// Generated lists are short, and seldom get as far as a swap that meets a loan.
+test "the server agrees with the model through a long day" {
+  set_time_limit(5m)
+  var rng = random.new(1851), actions = List<Action>()
+  for _ in 0..300 { actions.push(random_action(edit rng)) }
+  play(actions)
+}
