@@ -13,10 +13,14 @@ import ./access { Role }
 import ./accounts
 import ./database
 import ./loans
+import ./moving
 import ./originals
 import ./swaps
 import ./parts
 import ./machines
+
+// No route saves a move without having it judged.
+claim never uses moving.save_places except [moving.make_moves]
 
 fn add_routes(edit router: http.Router<Text>) {
   accounts.add_routes(edit router)

@@ -8,6 +8,11 @@ import ./layout { Layout, Moves, Obstacle, Place }
 
 // Makes all of the moves, or fails and makes none.
 pub fn make_moves(curator: Curator, edit tx: Tx, moves: Moves) {
+  // Only the moves that were judged are saved, and only if nothing was in their way.
+  claim before save_places(_, _, saved) {
+    any load_layout(_, _) returned now { now.obstacle(saved) is none }
+  }
+
   if load_layout(edit tx, moves).obstacle(moves) is some(obstacle) { fail refusal(obstacle) }
   save_places(curator, edit tx, moves)
 }
