@@ -1,0 +1,148 @@
+#!/usr/bin/env python3
+"""Runs two copies of the built server on one database. Sends the largest swap that's allowed, and
+then has curators on both copies fight over the same parts and loans."""
+import json
+import os
+import random
+import subprocess
+import time
+import urllib.error
+import urllib.request
+from concurrent.futures import ThreadPoolExecutor
+
+TOKEN = "the admin's token for this script"
+PORTS = [int(os.environ["PORT"]), int(os.environ["PORT"]) + 1]
+MOST_MOVES = 500
+opener = urllib.request.build_opener(urllib.request.ProxyHandler({}))
+
+
+def call(method, path, body=None, port=PORTS[0]):
+    request = urllib.request.Request(
+        f"http://127.0.0.1:{port}{path}",
+        method=method,
+        data=None if body is None else json.dumps(body).encode(),
+        headers={"Authorization": f"Bearer {TOKEN}", "Content-Type": "application/json"},
+    )
+    try:
+        with opener.open(request, timeout=60) as reply:
+            return reply.status, json.load(reply)
+    except urllib.error.HTTPError as refusal:
+        return refusal.code, json.load(refusal)
+
+
+def ok(method, path, body=None, port=PORTS[0]):
+    status, reply = call(method, path, body, port)
+    assert status in (200, 201), (method, path, status, reply)
+    return reply
+
+
+def listed(path):
+    page = ok("GET", path)
+    items = page["items"]
+    while page.get("next"):
+        page = ok("GET", f"{path}{'&' if '?' in path else '?'}after={page['next']}")
+        items += page["items"]
+    return items
+
+
+def wait_until_up(port):
+    for _ in range(600):
+        try:
+            return ok("GET", "/me", port=port)
+        except OSError:
+            time.sleep(0.1)
+    raise AssertionError("the server didn't start")
+
+
+def new_machine(name, size):
+    """Returns the machine's id, and its slots and their original parts, in the same order."""
+    machine = ok("POST", "/machines", {"name": name})["id"]
+    slots, parts = [], []
+    for n in range(size):
+        valve = {"name": f"valve {n}", "part_type": "valve"}
+        slot = ok("POST", f"/machines/{machine}/slots", valve)["id"]
+        part = ok("POST", "/parts", {**valve, "home_slot_id": slot, "place": {"slot": slot}})
+        slots.append(slot)
+        parts.append(part["id"])
+    return machine, slots, parts
+
+
+def proposal(parts, places):
+    return {"moves": [{"part_id": part, "to": to} for part, to in zip(parts, places)]}
+
+
+def swap(parts, places, port=PORTS[0]):
+    proposed = ok("POST", "/swaps", proposal(parts, places), port)
+    return call("POST", f"/swaps/{proposed['id']}/approve", port=port)
+
+
+def lend(machine, port=PORTS[0]):
+    return call("POST", "/loans", {"machine_id": machine, "borrower": "The Old Mill"}, port)
+
+
+def largest_swap():
+    machine, slots, parts = new_machine("Organ", MOST_MOVES)
+    shelf = {"shelf": "\U0001F527" * 200}  # JSON escapes each of these as 12 bytes.
+    too_many = proposal(parts + [0], [{"shelf": "A"}] * (MOST_MOVES + 1))
+    assert call("POST", "/swaps", too_many)[0] == 400
+
+    assert swap(parts, [shelf] * MOST_MOVES)[0] == 200
+    missing = listed(f"/machines/{machine}/missing")
+    assert [(part["id"], part["place"]) for part in missing] == [(part, shelf) for part in parts]
+    assert lend(machine)[1]["code"] == "parts_missing"
+
+    for order in (slots, slots[1:] + slots[:1]):  # Home, and then all one slot along.
+        places = [{"slot": slot} for slot in order]
+        assert swap(parts, places)[0] == 200
+        assert [part["place"] for part in listed(f"/parts?machine_id={machine}")] == places
+    assert lend(machine)[0] == 201
+
+
+def contention():
+    """Each swap sends both machines' parts home, or to each other's homes."""
+    loom, loom_slots, loom_parts = new_machine("Loom", 2)
+    press, press_slots, press_parts = new_machine("Press", 2)
+    parts = loom_parts + press_parts
+    at_home = [{"slot": slot} for slot in loom_slots + press_slots]
+    exchanged = at_home[2:] + at_home[:2]
+
+    def places():
+        return [part["place"] for part in ok("GET", "/parts")["items"]]  # There are no others yet.
+
+    def curator(seed):
+        rng, port, loans = random.Random(seed), PORTS[seed % 2], 0
+        for _ in range(30):
+            if rng.random() < 0.6:
+                status, reply = swap(parts, rng.choice([at_home, exchanged]), port)
+                assert status == 200 or reply.get("code") == "on_loan", (status, reply)
+                assert places() in (at_home, exchanged), "a swap was seen half done"
+                continue
+
+            status, reply = lend(rng.choice([loom, press]), port)
+            if status != 201:
+                assert reply.get("code") in ("on_loan", "parts_missing"), (status, reply)
+                continue
+            assert places() == at_home, "a lent machine lacks its parts"
+            ok("POST", f"/loans/{reply['id']}/return", port=port)
+            loans += 1
+        return loans
+
+    with ThreadPoolExecutor(6) as pool:
+        assert sum(pool.map(curator, range(6))) > 0
+
+
+servers = [
+    subprocess.Popen(
+        [os.environ["PROGRAM"]], env={**os.environ, "PORT": str(port), "ADMIN_TOKEN": TOKEN}
+    )
+    for port in PORTS
+]
+try:
+    for port in PORTS:
+        wait_until_up(port)
+    contention()
+    largest_swap()
+finally:
+    for server in servers:
+        server.terminate()
+        server.wait()
