@@ -15,3 +15,16 @@
 5. A machine is never on two loans at once.
 6. Only a curator moves a part or lends a machine.
 7. A part's original home is never forgotten or changed.
+
+## Other rules
+- A proposal reserves nothing. It's refused only if it could never be approved, so it may name a taken slot or a lent machine.
+- A swap whose approval is refused stays proposed, and may be approved later.
+- A move to where the part already is does nothing, and is allowed even in a lent machine.
+- A part fits a slot if their types are spelled exactly alike, including case and spaces.
+- A slot is the home of at most one part. A part may be registered away from its home.
+- Only registered parts count. A machine with empty slots, or with no registered originals, can be lent.
+- No original can be registered for a machine while it's on loan.
+- Machines' names are unique, and so are the names of one machine's slots. Parts' and people's needn't be.
+- Machines, slots and parts can't be edited or deleted. A lost part can be moved to a shelf with a label such as "lost".
+- A swap has 1 to 500 moves, and a note of up to 2,000 characters. A name or a label has up to 200, and can't be blank.
+- An account has one token at a time, which doesn't expire, and its role never changes. Revoking a token leaves the account's proposals open.
