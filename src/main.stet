@@ -19,7 +19,9 @@ import ./swaps
 import ./parts
 import ./machines
 
-// No route saves a move without having it judged.
+// Only two statements write to the part table. One adds a loose part, and the other saves moves,
+// which no route can do without having them judged.
+claim never uses access.parts_for except [moving.add_loose, moving.save_places]
 claim never uses moving.save_places except [moving.make_moves]
 
 fn add_routes(edit router: http.Router<Text>) {

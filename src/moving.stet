@@ -8,13 +8,39 @@ import ./layout { Layout, Moves, Obstacle, Place }
 
 // Makes all of the moves, or fails and makes none.
 pub fn make_moves(curator: Curator, edit tx: Tx, moves: Moves) {
-  // Only the moves that were judged are saved, and only if nothing was in their way.
+  // Moves are only saved if nothing is in their way in the latest layout, and that was loaded for
+  // those very moves.
   claim before save_places(_, _, saved) {
-    any load_layout(_, _) returned now { now.obstacle(saved) is none }
+    last load_layout(_, judged) returned now
+      and identical(judged, saved)
+      and now.obstacle(saved) is none
   }
+
+  // It saves just what it was asked to, once, and doesn't succeed without that.
+  claim before save_places(_, _, saved) { identical(saved, moves) and not save_places called }
+  claim if succeeds { save_places returned _ }
+
+  // Moves that nothing is in the way of are never turned away.
+  claim after load_layout returned now { now.obstacle(moves) is not none or save_places called }
 
   if load_layout(edit tx, moves).obstacle(moves) is some(obstacle) { fail refusal(obstacle) }
   save_places(curator, edit tx, moves)
+}
+
+// Adds a part, and returns its id, or none if its home is taken. It arrives loose, so that it can
+// only get into a slot by a judged move.
+pub fn add_loose(
+  curator: Curator,
+  edit tx: Tx,
+  name: Str,
+  part_type: Str,
+  home: SlotId?,
+) -> PartId? {
+  tx.execute_one<PartId>("""
+    insert into {access.parts_for(curator)} (name, part_type, home_slot_id, shelf)
+    values ({name}, {part_type}, {home}, 'intake')
+    on conflict (home_slot_id) do nothing returning id
+    """)
 }
 
 // Fails if the moves could never be made, wherever the parts go in the meantime.

@@ -58,11 +58,7 @@ fn add_part(curator: Curator, edit tx: Tx, new: NewPart) -> Created<Part> {
   if home is some(slot_id) { check_home(edit tx, slot_id, new.part_type) }
 
   // The part arrives loose, and is then put in its place under the same rules as any other move.
-  id = tx.execute_one<PartId>("""
-    insert into {access.parts_for(curator)} (name, part_type, home_slot_id, shelf)
-    values ({new.name}, {new.part_type}, {home}, 'intake')
-    on conflict (home_slot_id) do nothing returning id
-    """)
+  id = moving.add_loose(curator, edit tx, new.name, new.part_type, home)
     else fail error.conflict("that slot has an original part already", code: "home_taken")
   moving.make_moves(curator, edit tx, Map.of_pairs([(id, new.place)]))
   Created(find(edit tx, id))
