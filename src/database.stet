@@ -129,5 +129,26 @@ pub Migrations is db.Schema {
             where here.id = part.slot_id and here.machine_id = loan.machine_id))
         """,
     ),
+
+    // The rules from here on only forbid what the first release never did, so it can run with them.
+
+    // Every swap is approved by an update, and then each of its parts is where it was sent.
+    db_rules.on_insert(
+      "swap_begins_as_a_proposal",
+      "swap",
+      "new.status = 'proposed' and exists (select 1 from swap_move where swap_id = new.id)",
+    ).ignorable(),
+    db_rules.on_update(
+      "approved_swap_has_been_made",
+      "swap",
+      """
+        new.status <> 'approved' or not exists (
+          select 1 from swap_move move join part on part.id = move.part_id
+          where move.swap_id = new.id and (
+            part.slot_id is distinct from move.to_slot_id
+            or part.shelf is distinct from move.to_shelf
+            or (move.from_slot_id is null and move.from_shelf is null)))
+        """,
+    ).ignorable(),
   ]
 }

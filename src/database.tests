@@ -18,10 +18,12 @@ const collection: Sql = """
     (3, 'V3', 'valve', null, null, 'A')
   """
 
-// Returns why the database refused the statement, or none if it was saved.
-fn refusal(statement: Sql) -> Text? {
+// Sends the statements in one transaction. Returns why it was refused, or none if it was saved.
+fn refusal(statements: [Sql]) -> Text? {
   with db.Pool = db.new_pool(), db.Db = test_db.of_scene() {
-    db.transaction(tx => tx.execute(db.unchecked(statement))) catch error.Error(e) {
+    db.transaction(
+      tx => for statement in statements { tx.execute(db.unchecked(statement)) }
+    ) catch error.Error(e) {
       return e.operator_message()
     }
   }
@@ -29,59 +31,106 @@ fn refusal(statement: Sql) -> Text? {
   none
 }
 
-fn expect_refused(rule: Str, statement: Sql) {
-  expect (refusal(statement) else "it was saved").contains(rule)
+fn expect_refused(rule: Str, statements: [Sql]) {
+  expect (refusal(statements) else "it was saved").contains(rule)
 }
 
 test "a part is in one place, which it fits and has to itself" {
   museum.with_rows([collection], () => {
-    expect_refused("part_is_in_one_place", "update part set shelf = 'A' where id = 1")
-    expect_refused("part_is_in_one_place", "update part set slot_id = null where id = 1")
-    expect_refused("part_fits_its_slot", "update part set slot_id = 3 where id = 1")
-    expect_refused("part_fits_its_slot", "update part set slot_id = 9 where id = 1")
-    expect_refused("one_part_in_a_slot", "update part set slot_id = 2 where id = 1")
-    expect refusal("update part set slot_id = 3 - slot_id where id in (1, 2)") is none
+    expect_refused("part_is_in_one_place", ["update part set shelf = 'A' where id = 1"])
+    expect_refused("part_is_in_one_place", ["update part set slot_id = null where id = 1"])
+    expect_refused("part_fits_its_slot", ["update part set slot_id = 3 where id = 1"])
+    expect_refused("part_fits_its_slot", ["update part set slot_id = 9 where id = 1"])
+    expect_refused("one_part_in_a_slot", ["update part set slot_id = 2 where id = 1"])
+    expect refusal(["update part set slot_id = 3 - slot_id where id in (1, 2)"]) is none
   })
 }
 
 test "a part's home is never changed or forgotten" {
   museum.with_rows([collection], () => {
-    expect_refused("part_keeps_its_home", "update part set home_slot_id = 4 where id = 1")
-    expect_refused("part_keeps_its_home", "update part set home_slot_id = null where id = 1")
-    expect_refused("part_is_never_forgotten", "delete from part where id = 1")
-    expect_refused("slot_stays_in_its_machine", "update slot set machine_id = 2 where id = 2")
+    expect_refused("part_keeps_its_home", ["update part set home_slot_id = 4 where id = 1"])
+    expect_refused("part_keeps_its_home", ["update part set home_slot_id = null where id = 1"])
+    expect_refused("part_is_never_forgotten", ["delete from part where id = 1"])
+    expect_refused("slot_stays_in_its_machine", ["update slot set machine_id = 2 where id = 2"])
+  })
+}
+
+// Swap 1 would put the spare valve in place of the loom's first, and shelve that.
+const proposal: Sql = """
+  with added as (insert into swap (id, note, proposed_by) values (1, '', 1))
+  insert into swap_move (swap_id, position, part_id, to_slot_id, to_shelf)
+  values (1, 0, 3, 1, null), (1, 1, 1, null, 'B')
+  """
+
+// The steps of its approval.
+const mark_approved: Sql = "update swap set status = 'approved', closed_by = 1, closed_at = now()"
+const record_origins: Sql = """
+  update swap_move set (from_slot_id, from_shelf) =
+    (select slot_id, shelf from part where id = part_id)
+  """
+const shelve_valve: Sql = "update part set slot_id = null, shelf = 'B' where id = 1"
+const fit_spare: Sql = "update part set slot_id = 1, shelf = null where id = 3"
+
+fn approve() {
+  expect refusal([mark_approved, record_origins, shelve_valve, fit_spare]) is none
+}
+
+test "a swap is only approved along with all of its moves" {
+  rule = "approved_swap_has_been_made"
+  museum.with_rows([collection, proposal], () => {
+    expect_refused(rule, [mark_approved, record_origins])
+    expect_refused(rule, [mark_approved, record_origins, shelve_valve])
+    expect_refused(rule, [mark_approved, shelve_valve, fit_spare])
+
+    wrong_places: [Sql] = [
+      "update part set shelf = 'C' where id = 1",
+      "update part set slot_id = 4 where id = 3",
+    ]
+    for stray in wrong_places {
+      expect_refused(rule, [mark_approved, record_origins, shelve_valve, fit_spare, stray])
+    }
+
+    approve()
+  })
+}
+
+test "a swap begins as a proposal that has moves" {
+  rule = "swap_begins_as_a_proposal"
+  museum.with_rows([collection], () => {
+    expect_refused(rule, ["insert into swap (note, proposed_by) values ('', 1)"])
+    expect_refused(rule, [
+      """
+        insert into swap (id, note, proposed_by, status, closed_by, closed_at)
+        values (1, '', 1, 'approved', 1, now())
+        """,
+      "insert into swap_move (swap_id, position, part_id, to_shelf) values (1, 0, 1, 'B')",
+    ])
   })
 }
 
 test "a closed swap is never opened again" {
-  swap: Sql = """
-    insert into swap (note, proposed_by, status, closed_by, closed_at)
-    values ('', 1, 'approved', 1, now())
-    """
-  museum.with_rows(
-    [swap],
-    () => expect_refused(
-      "swap_is_closed_once",
+  museum.with_rows([collection, proposal], () => {
+    approve()
+    expect_refused("swap_is_closed_once", [
       "update swap set status = 'proposed', closed_by = null, closed_at = null",
-    ),
-  )
+    ])
+  })
 }
 
 test "a lent machine has all of its originals, and one loan" {
   lend: Sql = "insert into loan (machine_id, borrower, lent_by) values (1, 'Mill', 1)"
   rule = "lent_machine_has_its_originals"
   museum.with_rows([collection], () => {
-    expect refusal("update part set slot_id = 4 where id = 1") is none
-    expect_refused(rule, lend)
-    expect refusal("update part set slot_id = 1 where id = 1") is none
-    expect refusal(lend) is none
+    expect refusal(["update part set slot_id = 4 where id = 1"]) is none
+    expect_refused(rule, [lend])
+    expect refusal(["update part set slot_id = 1 where id = 1"]) is none
+    expect refusal([lend]) is none
 
-    expect_refused("one_loan_at_a_time", lend)
-    expect_refused(rule, "update part set slot_id = 4 where id = 1")
-    expect_refused(rule, "update part set slot_id = null, shelf = 'A' where id = 1")
-    expect_refused(
-      rule,
+    expect_refused("one_loan_at_a_time", [lend])
+    expect_refused(rule, ["update part set slot_id = 4 where id = 1"])
+    expect_refused(rule, ["update part set slot_id = null, shelf = 'A' where id = 1"])
+    expect_refused(rule, [
       "insert into part (id, name, part_type, home_slot_id, shelf) values (4, 'B', 'belt', 3, 'A')",
-    )
+    ])
   })
 }

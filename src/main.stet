@@ -24,6 +24,9 @@ import ./machines
 claim never uses access.parts_for except [moving.add_loose, moving.save_places]
 claim never uses moving.save_places except [moving.make_moves]
 
+// A part only moves when a swap is approved, or to its first place when it's registered.
+claim never uses moving.make_moves except [swaps.approve, parts.add_part]
+
 fn add_routes(edit router: http.Router<Text>) {
   accounts.add_routes(edit router)
   machines.add_routes(edit router)

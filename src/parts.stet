@@ -54,6 +54,13 @@ fn list_parts(_: Member, filter: Filter, paging: Paging) -> Page<Part> {
 data NewPart is Json { name: Name, part_type: Name, home_slot_id: SlotId??, place: Place }
 
 fn add_part(curator: Curator, edit tx: Tx, new: NewPart) -> Created<Part> {
+  // It moves no part but the new one, which goes where the curator said.
+  claim before moving.make_moves(_, _, moves) {
+    last moving.add_loose returned some(added) and moves.size == 1 and moves.get(added) == new.place
+  }
+
+  claim if succeeds { moving.make_moves returned _ }
+
   home = error.check_field("home_slot_id", new.home_slot_id, "is needed, and is null for a spare")
   if home is some(slot_id) { check_home(edit tx, slot_id, new.part_type) }
 

@@ -130,9 +130,27 @@ fn by_part(list: [NewMove]) -> Moves {
   moves
 }
 
+// Each part in the list is moved, and each that's moved goes where the list says.
+spec fn are_same_moves(moves: Moves, list: [Move]) -> Bool {
+  (every move in list { moves.has(move.part_id) }) and every id, to in moves {
+    any move in list { move.part_id == id and move.to == to }
+  }
+}
+
 // Judges the moves by where the parts are now. If they can't all be made, the transaction is rolled
 // back, so the swap stays proposed and may be approved later.
 fn approve(curator: Curator, edit tx: Tx, id: SwapId) -> Swap {
+  // Parts only move once this swap has been marked approved, and the moves are all of its own.
+  claim before moving.make_moves(_, _, made) {
+    close(id: id, status: :approved) returned _
+      and last find(id: found) returned swap
+      and found == id
+      and are_same_moves(made, swap.moves)
+  }
+
+  // An approval doesn't succeed unless the moves were made.
+  claim if succeeds { moving.make_moves returned _ }
+
   (swaps, moves) = (access.swaps_for(curator), access.moves_for(curator))
   swap = find(edit tx, swaps.read_only(), moves.read_only(), id)
   _ = close(edit tx, swaps, id, :approved, by: curator.id)
