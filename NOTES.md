@@ -11,7 +11,7 @@
 1. Every part is in exactly one place: on a shelf, or in one slot that it fits.
 2. No slot holds two parts.
 3. A swap happens completely or not at all, and at most once. It's judged by where the parts are when it's approved, and it's marked approved exactly when its moves are made.
-4. A machine only goes on loan with all of its original parts in it, and they stay there until it returns.
+4. A machine only goes on loan with all of its original parts in it, and no part enters it, leaves it or moves inside it until it returns.
 5. A machine is never on two loans at once.
 6. Only a curator moves a part or lends a machine.
 7. A part's original home is never forgotten or changed.

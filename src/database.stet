@@ -150,5 +150,28 @@ pub Migrations is db.Schema {
             or (move.from_slot_id is null and move.from_shelf is null)))
         """,
     ).ignorable(),
+
+    // No part enters a lent machine, leaves it or moves inside it, whoever's part it is.
+    db_rules.on_update(
+      "lent_machine_keeps_its_parts",
+      "part",
+      """
+        new.slot_id is not distinct from old.slot_id or not exists (
+          select 1 from slot join loan on loan.machine_id = slot.machine_id
+          where slot.id = old.slot_id and loan.returned_at is null
+        ) and not exists (
+          select 1 from slot join loan on loan.machine_id = slot.machine_id
+          where slot.id = new.slot_id and loan.returned_at is null)
+        """,
+    ).ignorable(),
+    db_rules.on_insert(
+      "lent_machine_gains_no_part",
+      "part",
+      """
+        not exists (
+          select 1 from slot join loan on loan.machine_id = slot.machine_id
+          where slot.id = new.slot_id and loan.returned_at is null)
+        """,
+    ).ignorable(),
   ]
 }

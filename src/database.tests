@@ -117,8 +117,11 @@ test "a closed swap is never opened again" {
   })
 }
 
+const lend: Sql = "insert into loan (machine_id, borrower, lent_by) values (1, 'Mill', 1)"
+const lend_press: Sql = "insert into loan (machine_id, borrower, lent_by) values (2, 'Mill', 1)"
+const end_loans: Sql = "update loan set returned_at = now()"
+
 test "a lent machine has all of its originals, and one loan" {
-  lend: Sql = "insert into loan (machine_id, borrower, lent_by) values (1, 'Mill', 1)"
   rule = "lent_machine_has_its_originals"
   museum.with_rows([collection], () => {
     expect refusal(["update part set slot_id = 4 where id = 1"]) is none
@@ -132,5 +135,23 @@ test "a lent machine has all of its originals, and one loan" {
     expect_refused(rule, [
       "insert into part (id, name, part_type, home_slot_id, shelf) values (4, 'B', 'belt', 3, 'A')",
     ])
+  })
+}
+
+test "no part enters a lent machine, leaves it or moves inside it" {
+  rule = "lent_machine_keeps_its_parts"
+  fill_press: Sql = "update part set slot_id = 4, shelf = null where id = 3"
+  empty_press: Sql = "update part set slot_id = null, shelf = 'A' where id = 3"
+  museum.with_rows([collection, lend, lend_press], () => {
+    expect_refused(rule, ["update part set slot_id = 3 - slot_id where id in (1, 2)"])
+    expect_refused(rule, [fill_press])
+    expect_refused("lent_machine_gains_no_part", [
+      "insert into part (id, name, part_type, slot_id) values (4, 'V4', 'valve', 4)",
+    ])
+    expect refusal(["update part set slot_id = 1 where id = 1"]) is none
+
+    // The press leaves again, with the spare in it.
+    for step in [end_loans, fill_press, lend_press] { expect refusal([step]) is none }
+    expect_refused(rule, [empty_press])
   })
 }

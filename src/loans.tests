@@ -46,6 +46,32 @@ test "a lent machine keeps its parts until it returns" {
   })
 }
 
+test "a spare or a borrowed part that's in a lent machine stays there until it returns" {
+  with_server(() => {
+    hall = new_hall()
+    guest = each(hall.spare, hall.press_valve)
+    (bypass, drain) =
+      (in_slot(new_slot(hall.loom, "bypass")), in_slot(new_slot(hall.loom, "drain")))
+    elsewhere = in_slot(new_slot(hall.press, "bypass"))
+    other = museum.new_part(none, :shelf("A"))
+    expect hall.swap([(guest, bypass)]).status() == 200
+    loan = created(hall.lend(hall.loom))
+
+    for to in [Place.shelf("B"), elsewhere, drain] {
+      expect is_refusal(hall.swap([(guest, to)]), 409, "on_loan")
+    }
+
+    expect is_refusal(hall.swap([(guest, :shelf("B")), (other, bypass)]), 409, "on_loan")
+    expect place_of(guest) == bypass and place_of(other) == :shelf("A")
+
+    // The loan doesn't hold up a swap that leaves the machine as it is.
+    expect hall.swap([(guest, bypass), (other, elsewhere)]).status() == 200
+
+    expect hall.cora.post("/loans/{loan}/return", "").status() == 200
+    expect hall.swap([(guest, :shelf("B"))]).status() == 200
+  })
+}
+
 test "an old loan's return doesn't end a later one" {
   with_server(() => {
     hall = new_hall()
