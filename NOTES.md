@@ -15,6 +15,7 @@
 5. A machine is never on two loans at once.
 6. Only a curator moves a part or lends a machine.
 7. A part's original home is never forgotten or changed.
+8. No swap or loan is ever deleted or rewritten. A swap is closed once, with the moves that were proposed, and a loan ends once.
 
 ## Other rules
 - A proposal reserves nothing. It's refused only if it could never be approved, so it may name a taken slot or a lent machine.

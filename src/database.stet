@@ -173,5 +173,45 @@ pub Migrations is db.Schema {
           where slot.id = new.slot_id and loan.returned_at is null)
         """,
     ).ignorable(),
+
+    // A swap's record is final. A move is written once more, at approval, to say where its part
+    // came from.
+    db_rules.on_delete("swap_is_never_forgotten", "swap", "false").ignorable(),
+    db_rules.on_update(
+      "swap_stays_as_proposed",
+      "swap",
+      "(new.note, new.proposed_by, new.proposed_at) = (old.note, old.proposed_by, old.proposed_at)",
+    ).ignorable(),
+    db_rules.on_delete("move_is_never_forgotten", "swap_move", "false").ignorable(),
+    db_rules.on_insert(
+      "move_begins_as_a_proposal",
+      "swap_move",
+      """
+        new.from_slot_id is null and new.from_shelf is null
+        and exists (select 1 from swap where id = new.swap_id and status = 'proposed')
+        """,
+    ).ignorable(),
+    db_rules.on_update(
+      "move_only_gains_its_origin",
+      "swap_move",
+      """
+        (new.swap_id, new.position, new.part_id, new.to_slot_id, new.to_shelf)
+          is not distinct from (old.swap_id, old.position, old.part_id, old.to_slot_id, old.to_shelf)
+        and old.from_slot_id is null and old.from_shelf is null
+        and exists (select 1 from swap where id = new.swap_id and status = 'approved')
+        """,
+    ).ignorable(),
+
+    // So is a loan's, which is written once more when the machine returns.
+    db_rules.on_delete("loan_is_never_forgotten", "loan", "false").ignorable(),
+    db_rules.on_update(
+      "loan_only_ends_once",
+      "loan",
+      """
+        old.returned_at is null and new.returned_at is not null
+        and (new.id, new.machine_id, new.borrower, new.lent_by, new.lent_at)
+          = (old.id, old.machine_id, old.borrower, old.lent_by, old.lent_at)
+        """,
+    ).ignorable(),
   ]
 }

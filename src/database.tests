@@ -71,6 +71,8 @@ const record_origins: Sql = """
 const shelve_valve: Sql = "update part set slot_id = null, shelf = 'B' where id = 1"
 const fit_spare: Sql = "update part set slot_id = 1, shelf = null where id = 3"
 
+const mark_rejected: Sql = "update swap set status = 'rejected', closed_by = 1, closed_at = now()"
+
 fn approve() {
   expect refusal([mark_approved, record_origins, shelve_valve, fit_spare]) is none
 }
@@ -117,6 +119,45 @@ test "a closed swap is never opened again" {
   })
 }
 
+test "a swap's moves stay as they were proposed, and none is added once it's closed" {
+  museum.with_rows([collection, proposal], () => {
+    status = each("proposed", "approved", "rejected")
+    if status == "approved" { approve() }
+    if status == "rejected" { expect refusal([mark_rejected]) is none }
+
+    edits: [Sql] = [
+      "update swap_move set to_shelf = 'C' where position = 1",
+      "update swap_move set part_id = 2 where position = 1",
+      "update swap_move set from_slot_id = null, from_shelf = 'C'",
+      "update swap_move set from_slot_id = null, from_shelf = null",
+    ]
+    for change in edits { expect_refused("move_only_gains_its_origin", [change]) }
+    expect_refused("move_is_never_forgotten", ["delete from swap_move where position = 1"])
+    expect_refused("swap_is_never_forgotten", [
+      "with gone as (delete from swap_move) delete from swap",
+    ])
+
+    if status != "proposed" {
+      expect_refused("move_begins_as_a_proposal", [
+        "insert into swap_move (swap_id, position, part_id, to_shelf) values (1, 2, 2, 'B')",
+      ])
+    }
+  })
+}
+
+test "a proposal can't be rewritten as it's closed" {
+  museum.with_rows([collection, proposal], () => {
+    expect_refused("swap_stays_as_proposed", ["update swap set note = 'new'", mark_rejected])
+    expect_refused("move_only_gains_its_origin", [
+      mark_approved,
+      """
+        update swap_move set to_slot_id = null, to_shelf = 'B', from_shelf = 'A'
+        """,
+      "update part set slot_id = null, shelf = 'B' where id in (1, 3)",
+    ])
+  })
+}
+
 const lend: Sql = "insert into loan (machine_id, borrower, lent_by) values (1, 'Mill', 1)"
 const lend_press: Sql = "insert into loan (machine_id, borrower, lent_by) values (2, 'Mill', 1)"
 const end_loans: Sql = "update loan set returned_at = now()"
@@ -153,5 +194,19 @@ test "no part enters a lent machine, leaves it or moves inside it" {
     // The press leaves again, with the spare in it.
     for step in [end_loans, fill_press, lend_press] { expect refusal([step]) is none }
     expect_refused(rule, [empty_press])
+  })
+}
+
+test "a loan is never deleted or edited, and ends once" {
+  rule = "loan_only_ends_once"
+  museum.with_rows([collection, lend], () => {
+    expect_refused("loan_is_never_forgotten", ["delete from loan"])
+    expect_refused(rule, ["update loan set machine_id = 2"])
+    expect_refused(rule, ["update loan set borrower = 'Forge', returned_at = now()"])
+
+    expect refusal([end_loans]) is none
+    expect_refused(rule, ["update loan set returned_at = null"])
+    expect_refused(rule, [end_loans])
+    expect_refused("loan_is_never_forgotten", ["delete from loan"])
   })
 }
