@@ -213,5 +213,23 @@ pub Migrations is db.Schema {
           = (old.id, old.machine_id, old.borrower, old.lent_by, old.lent_at)
         """,
     ).ignorable(),
+
+    // The database doesn't know who is calling, so these are about whoever the row names.
+    db_rules.on_update(
+      "swap_is_closed_by_who_may",
+      "swap",
+      """
+        new.status = 'proposed'
+        or new.status = 'withdrawn' and new.closed_by = new.proposed_by
+        or new.status <> 'withdrawn' and exists (
+          select 1 from account where id = new.closed_by and role in ('curator', 'admin'))
+        """,
+    ).ignorable(),
+    db_rules.on_insert(
+      "loan_is_made_by_a_curator",
+      "loan",
+      "exists (select 1 from account where id = new.lent_by and role in ('curator', 'admin'))",
+    ).ignorable(),
+    db_rules.on_update("account_keeps_its_role", "account", "new.role = old.role").ignorable(),
   ]
 }

@@ -210,3 +210,21 @@ test "a loan is never deleted or edited, and ends once" {
     expect_refused("loan_is_never_forgotten", ["delete from loan"])
   })
 }
+
+test "only a curator is named as deciding a swap or lending a machine" {
+  volunteer: Sql = "insert into account (id, name, role) values (2, 'Vic', 'volunteer')"
+  rule = "swap_is_closed_by_who_may"
+  museum.with_rows([collection, proposal, volunteer], () => {
+    approve_as_vic: Sql = "update swap set status = 'approved', closed_by = 2, closed_at = now()"
+    expect_refused(rule, [approve_as_vic, record_origins, shelve_valve, fit_spare])
+    expect_refused(rule, ["update swap set status = 'rejected', closed_by = 2, closed_at = now()"])
+
+    // It isn't Vic's proposal.
+    expect_refused(rule, ["update swap set status = 'withdrawn', closed_by = 2, closed_at = now()"])
+
+    expect_refused("loan_is_made_by_a_curator", [
+      "insert into loan (machine_id, borrower, lent_by) values (1, 'Mill', 2)",
+    ])
+    expect_refused("account_keeps_its_role", ["update account set role = 'curator' where id = 2"])
+  })
+}
