@@ -10,7 +10,10 @@ with scenarios
 fn set_up_volunteer(name: Str) -> Customer {
   (volunteer, curator) = (new_person(name, "volunteer"), new_person("curator", "curator"))
   (machine, lent) = (new_machine("machine of {name}"), new_machine("lent for {name}"))
-  slot = new_slot(machine, "inlet")
+
+  // To try a request that names a slot, the test makes a new one by sending this again. It only
+  // varies a text that has `name` in it, and a slot's name can't be used twice in one machine.
+  slot = new_slot(machine, "inlet of {name}")
   part = new_part(slot, :shelf("A"))
   _ = created(curator.post("/loans", "\{\"machine_id\":{lent},\"borrower\":\"The Old Mill\"}"))
 
