@@ -16,6 +16,7 @@
 6. Only a curator moves a part or lends a machine.
 7. A part's original home is never forgotten or changed.
 8. No swap or loan is ever deleted or rewritten. A swap is closed once, with the moves that were proposed, and a loan ends once.
+9. Only curators learn who has borrowed a machine, or what someone else has proposed. A token is shown once, and isn't stored.
 
 ## Other rules
 - A proposal reserves nothing. It's refused only if it could never be approved, so it may name a taken slot or a lent machine.
@@ -29,3 +30,4 @@
 - Machines, slots and parts can't be edited or deleted. A lost part can be moved to a shelf with a label such as "lost".
 - A swap has 1 to 500 moves, and a note of up to 2,000 characters. A name or a label has up to 200, and can't be blank.
 - An account has one token at a time, which doesn't expire, and its role never changes. Revoking a token leaves the account's proposals open.
+- Swaps are numbered in order, so a volunteer can tell how many others have proposed, though not what.

@@ -1,6 +1,7 @@
 import server/access_test { Customer }
-import server/scenarios
+import server/scenarios { anonymous }
 import server/test_db
+import server/two_worlds
 import ./museum {
   admin, created, in_slot, new_machine, new_part, new_person, new_slot, with_server,
 }
@@ -62,4 +63,40 @@ test "no route lets a volunteer move a part, lend a machine or reach another's s
     ],
     read_rows: test_db.rows,
   )
+}
+
+test "a volunteer can't tell who has borrowed a machine" {
+  set_time_limit(5m)
+  two_worlds.run(with_server, worlds => {
+    hall = museum.new_hall()
+    _ = worlds.secretly_either(
+      owner: hall.cora,
+      outsiders: [hall.vic, anonymous()],
+      () => hall.lend(hall.loom, "The Old Mill"),
+      () => hall.lend(hall.loom, "A private collector"),
+    )
+
+    _ = hall.vic.post("/loans", "\{\"machine_id\":{hall.loom},\"borrower\":\"The Old Mill\"}")
+    _ = museum.propose(hall.vic, [(hall.loom_valve, :shelf("B"))])
+  })
+}
+
+// Swaps are numbered in order, so a volunteer can tell that there is one.
+test "a volunteer can't tell what another has proposed" {
+  set_time_limit(5m)
+  two_worlds.run(with_server, worlds => {
+    (hall, wes) = (museum.new_hall(), new_person("wes", "volunteer"))
+    shelve = `{"note":"It leaks.","moves":[{"part_id":1,"to":{"shelf":"B"}}]}`
+    id = created(
+      worlds.secretly_either(
+        owner: hall.vic,
+        outsiders: [wes, anonymous()],
+        () => hall.vic.post("/swaps", shelve),
+        () => museum.propose(hall.vic, hall.exchange()),
+      )
+    )
+
+    _ = wes.post("/swaps", shelve)
+    _ = wes.post("/swaps/{id}/withdraw", "")
+  })
 }

@@ -1,5 +1,6 @@
 import json
 import server/scenarios { anonymous }
+import server/test_db
 import ./museum { new_person, admin, with_server, with_token }
 
 with scenarios
@@ -54,5 +55,25 @@ test "a name can't be blank, too long or hold a NUL" {
     }
 
     _ = new_person("a".repeat(200), "curator")
+  })
+}
+
+test "a token isn't stored, logged or shown again" {
+  with_server(() => {
+    since = scenarios.checkpoint()
+    id = museum.created(admin().post("/accounts", `{"name":"vic","role":"volunteer"}`))
+    issuer = admin().with_header("idempotency-key", "k")
+    token = issuer.post("/accounts/{id}/token", "").text_at("token")
+
+    me = with_token("vic", token).get("/me")
+    expect me.status() == 200 and not me.contains(token)
+    expect not admin().get("/accounts").contains(token)
+    expect not since.was_logged(token)
+
+    [[some(stored)]] = test_db.rows(
+      "select encode(token_hash, 'escape') || token_hash::text from account where id = 2"
+    ) else panic("the account has a hash")
+    expect not stored.contains(token)
+    expect not issuer.post("/accounts/{id}/token", "").contains(token)
   })
 }

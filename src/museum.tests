@@ -124,6 +124,6 @@ pub fn Hall.exchange(self) -> List<(Int, Place)> {
   [(@loom_valve, in_slot(@press_slot)), (@press_valve, in_slot(@loom_slot))]
 }
 
-pub fn Hall.lend(self, machine: Int) -> Reply {
-  @cora.post("/loans", json.object().put("machine_id", machine).put("borrower", "Mill").finish())
+pub fn Hall.lend(self, machine: Int, borrower: Str = "Mill") -> Reply {
+  @cora.post("/loans", json.object().put("machine_id", machine).put("borrower", borrower).finish())
 }
