@@ -2,7 +2,7 @@ import tasks
 import server/scenarios
 import ./layout { Place }
 import ./museum {
-  created, in_slot, is_refusal, new_hall, new_slot, place_of, register, with_server,
+  created, in_slot, is_refusal, new_hall, new_slot, place_of, register, with_hall, with_server,
 }
 
 with scenarios
@@ -91,8 +91,7 @@ test "an old loan's return doesn't end a later one" {
 }
 
 test "when a loan races a swap that takes an original, only one happens" {
-  with_server(() => {
-    hall = new_hall()
+  with_hall(hall => {
     id = hall.propose([(hall.loom_valve, :shelf("B"))])
     (loan, swap) =
       simulate(only: [], () => tasks.all(() => hall.lend(hall.loom), () => hall.approve(id)))
@@ -107,8 +106,7 @@ test "when a loan races a swap that takes an original, only one happens" {
 }
 
 test "when a loan races the registration of a loose original, only one happens" {
-  with_server(() => {
-    hall = new_hall()
+  with_hall(hall => {
     bypass = new_slot(hall.loom, "bypass")
     (loan, part) = simulate(
       only: [],
@@ -124,8 +122,7 @@ test "when a loan races the registration of a loose original, only one happens" 
 }
 
 test "when a machine is lent twice at once, only one loan is made" {
-  with_server(() => {
-    hall = new_hall()
+  with_hall(hall => {
     replies = simulate(only: [], () => tasks.map_index(2, _ => hall.lend(hall.loom)))
     expect replies.any(reply => reply.status() == 201)
     expect replies.any(reply => is_refusal(reply, 409, "on_loan"))

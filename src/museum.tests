@@ -111,6 +111,33 @@ pub fn new_hall() -> Hall {
   }
 }
 
+const hall_rows: Sql = """
+  insert into account (name, role, token_hash)
+  values ('cora', 'curator', sha256(repeat('c', 64)::bytea)),
+    ('vic', 'volunteer', sha256(repeat('d', 64)::bytea));
+  insert into machine (name) values ('Loom'), ('Press');
+  insert into slot (machine_id, name, part_type) values (1, 'inlet', 'valve'), (2, 'outlet', 'valve');
+  insert into part (name, part_type, home_slot_id, slot_id, shelf)
+  values ('a part', 'valve', null, null, 'A'), ('a part', 'valve', 1, 1, null),
+    ('a part', 'valve', 2, 2, null)
+  """
+
+// Starts a server that has what `new_hall` makes, without sending it any requests. A simulation
+// repeats its whole test for each fault and each order, so it tries more of them this way.
+pub fn with_hall(scene: fn(Hall)) {
+  with_rows([hall_rows], () => scene(Hall {
+    cora: with_token("cora", "c".repeat(64)),
+    vic: with_token("vic", "d".repeat(64)),
+    spare: 1,
+    loom: 1,
+    loom_slot: 1,
+    loom_valve: 2,
+    press: 2,
+    press_slot: 2,
+    press_valve: 3,
+  }))
+}
+
 // The volunteer proposes the moves. Returns the swap's id.
 pub fn Hall.propose(self, moves: [(Int, Place)]) -> Int { created(propose(@vic, moves)) }
 

@@ -3,7 +3,7 @@ import tasks
 import server/scenarios
 import server/test_db
 import ./museum {
-  created, in_slot, is_refusal, new_hall, new_person, new_slot, place_of, with_server,
+  created, in_slot, is_refusal, new_hall, new_person, new_slot, place_of, with_hall, with_server,
 }
 
 with scenarios
@@ -128,8 +128,7 @@ test "a swap is closed once, by a curator or by whoever proposed it" {
 }
 
 test "when two swaps for one slot are approved at once, only one happens" {
-  with_server(() => {
-    hall = new_hall()
+  with_hall(hall => {
     empty = in_slot(new_slot(hall.loom, "bypass"))
     parts = [hall.spare, hall.press_valve]
     ids = parts.map(part => hall.propose([(part, empty)]))
@@ -142,8 +141,7 @@ test "when two swaps for one slot are approved at once, only one happens" {
 }
 
 test "when a swap is approved and withdrawn at once, only one of those happens" {
-  with_server(() => {
-    hall = new_hall()
+  with_hall(hall => {
     id = hall.propose([(hall.spare, :shelf("B"))])
     (approval, withdrawal) = simulate(
       only: [],
@@ -159,19 +157,21 @@ test "when a swap is approved and withdrawn at once, only one of those happens" 
 
 test "whatever fails during an approval, the swap is whole or untouched, and a retry finishes it" {
   set_time_limit(5m)
-  with_server(() => {
-    hall = new_hall()
+  with_hall(hall => {
     path = "/swaps/{hall.propose(hall.exchange())}"
     cora = hall.cora.with_header("idempotency-key", "k")
+    before = all_rows()
     reply = simulate(() => cora.post("{path}/approve", ""))
 
     is_approved = hall.cora.get(path).text_at("status") == "approved"
     if reply.end is :status(200) { expect is_approved }
+    expect is_approved or all_rows() == before
     (loom, press) = (in_slot(hall.loom_slot), in_slot(hall.press_slot))
     places = (place_of(hall.loom_valve), place_of(hall.press_valve))
     expect places == if is_approved { (press, loom) } else { (loom, press) }
 
-    expect cora.post("{path}/approve", "").status() == 200
+    retry = cora.post("{path}/approve", "")
+    expect retry.status() == 200 and retry.int_at("moves.0.from.slot") == hall.loom_slot
     expect (place_of(hall.loom_valve), place_of(hall.press_valve)) == (press, loom)
   })
 }
