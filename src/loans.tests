@@ -1,5 +1,6 @@
 import tasks
 import server/scenarios
+import server/test_db
 import ./layout { Place }
 import ./museum {
   created, in_slot, is_refusal, new_hall, new_slot, place_of, register, with_hall, with_server,
@@ -127,4 +128,47 @@ test "when a machine is lent twice at once, only one loan is made" {
     expect replies.any(reply => reply.status() == 201)
     expect replies.any(reply => is_refusal(reply, 409, "on_loan"))
   })
+}
+
+test "whatever fails while a machine is lent, a retry leaves it on just one loan" {
+  set_time_limit(5m)
+  with_hall(hall => {
+    cora = hall.cora.with_header("idempotency-key", "k")
+    body = "\{\"machine_id\":{hall.loom},\"borrower\":\"Mill\"}"
+    reply = simulate(() => cora.post("/loans", body))
+    saved = test_db.rows("select id from loan where returned_at is null")
+
+    id = created(cora.post("/loans", body))
+    expect test_db.rows("select id from loan") == [[some("{id}")]]
+    if reply.end is :status(201) {
+      expect saved == [[some("{id}")]] and reply.int_at("id") == id
+    }
+  })
+}
+
+test "whatever fails, a machine that lacks an original isn't lent" {
+  set_time_limit(5m)
+  with_hall(hall => {
+    expect hall.swap([(hall.loom_valve, :shelf("B"))]).status() == 200
+    reply = simulate(() => hall.lend(hall.loom))
+    expect reply.end is not :status(201)
+    expect test_db.rows("select id from loan").is_empty()
+  })
+}
+
+test "whatever fails while a machine is returned, a retry ends its loan" {
+  set_time_limit(5m)
+  with_hall(hall => {
+    path = "/loans/{created(hall.lend(hall.loom))}/return"
+    cora = hall.cora.with_header("idempotency-key", "k")
+    reply = simulate(() => cora.post(path, ""))
+    if reply.end is :status(200) { expect loans_out() == 0 }
+
+    expect cora.post(path, "").status() == 200
+    expect loans_out() == 0
+  })
+}
+
+fn loans_out() -> Int {
+  test_db.rows("select id from loan where returned_at is null").size
 }

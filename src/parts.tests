@@ -1,7 +1,8 @@
 import server/scenarios
+import server/test_db
 import ./museum {
   admin, in_slot, is_refusal, new_machine, new_part, new_person, new_slot, place_of, register,
-  with_server,
+  with_hall, with_server,
 }
 
 with scenarios
@@ -65,5 +66,20 @@ test "parts are listed by type, by shelf and by the machine that they're in" {
     expect listed("shelf=A") == [valve, belt]
     expect listed("shelf=A&part_type=belt") == [belt]
     expect listed("machine_id={loom}") == [installed]
+  })
+}
+
+// It's added loose and then moved, so a failure in between could leave it on the intake shelf.
+test "whatever fails while a part is registered, it's in its place or isn't there at all" {
+  set_time_limit(5m)
+  with_hall(hall => {
+    cora = hall.cora.with_header("idempotency-key", "k")
+    body = `{"name":"new","part_type":"valve","home_slot_id":null,"place":{"shelf":"B"}}`
+    reply = simulate(() => cora.post("/parts", body))
+    shelves = test_db.rows("select shelf from part where name = 'new'")
+    expect shelves == [[some("B")]] or (shelves.is_empty() and reply.end is not :status(201))
+
+    expect cora.post("/parts", body).status() == 201
+    expect test_db.rows("select shelf from part where name = 'new'") == [[some("B")]]
   })
 }
