@@ -1,4 +1,5 @@
 import server/access_test { Customer }
+import server/request_search
 import server/scenarios { anonymous }
 import server/test_db
 import server/two_worlds
@@ -63,6 +64,18 @@ test "no route lets a volunteer move a part, lend a machine or reach another's s
     ],
     read_rows: test_db.rows,
   )
+}
+
+// The database's rules answer with a 500, so this finds a route that lacks a refusal of its own.
+test "no requests break one of the database's rules, or get a 500" (seed: request_search.Seed) {
+  set_time_limit(5m)
+  request_search.run(with_server, seed, set_up_everyone, requests: 250)
+}
+
+// The search only sends requests as `people`.
+fn set_up_everyone(name: Str) -> Customer {
+  customer = set_up_volunteer(name)
+  Customer { people: customer.staff + customer.people }
 }
 
 test "a volunteer can't tell who has borrowed a machine" {

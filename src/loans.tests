@@ -130,6 +130,15 @@ test "when a machine is lent twice at once, only one loan is made" {
   })
 }
 
+test "when a loan is returned twice at once, it ends once" {
+  with_hall(hall => {
+    path = "/loans/{created(hall.lend(hall.loom))}/return"
+    replies = simulate(only: [], () => tasks.map_index(2, _ => hall.cora.post(path, "")))
+    expect replies.any(reply => reply.status() == 200)
+    expect replies.any(reply => is_refusal(reply, 409, "loan_ended"))
+  })
+}
+
 test "whatever fails while a machine is lent, a retry leaves it on just one loan" {
   set_time_limit(5m)
   with_hall(hall => {

@@ -1,5 +1,7 @@
+import tasks
 import server/scenarios
 import server/test_db
+import ./layout { Place }
 import ./museum {
   admin, in_slot, is_refusal, new_machine, new_part, new_person, new_slot, place_of, register,
   with_hall, with_server,
@@ -81,5 +83,19 @@ test "whatever fails while a part is registered, it's in its place or isn't ther
 
     expect cora.post("/parts", body).status() == 201
     expect test_db.rows("select shelf from part where name = 'new'") == [[some("B")]]
+  })
+}
+
+test "when two parts are registered at once for one slot or one home, only one is" {
+  with_hall(hall => {
+    bypass = new_slot(hall.loom, "bypass")
+    (home, place, code) = each<(Int?, Place, Text)>(
+      (none, in_slot(bypass), "slot_taken"),
+      (some(bypass), Place.shelf("B"), "home_taken"),
+    )
+    replies = simulate(only: [], () => tasks.map_index(2, _ => register(home, place)))
+    expect replies.any(reply => reply.status() == 201)
+    expect replies.any(reply => is_refusal(reply, 409, code))
+    expect listed("").size == 4
   })
 }

@@ -140,6 +140,31 @@ test "when two swaps for one slot are approved at once, only one happens" {
   })
 }
 
+test "when two swaps of one part are approved at once, the later takes it from the earlier" {
+  with_hall(hall => {
+    shelves: [Text] = ["B", "C"]
+    ids = shelves.map(shelf => hall.propose([(hall.spare, :shelf(shelf))]))
+
+    replies = simulate(only: [], () => tasks.map_index(2, at => hall.approve(ids[at])))
+    origins = replies.map(reply => reply.text_at("moves.0.from.shelf"))
+    if place_of(hall.spare) == :shelf("C") {
+      expect origins == ["A", "B"]
+    } else {
+      expect origins == ["C", "A"] and place_of(hall.spare) == :shelf("B")
+    }
+  })
+}
+
+test "when a swap is approved twice at once, it happens once" {
+  with_hall(hall => {
+    id = hall.propose(hall.exchange())
+    replies = simulate(only: [], () => tasks.map_index(2, _ => hall.approve(id)))
+    expect replies.any(reply => reply.status() == 200)
+    expect replies.any(reply => is_refusal(reply, 409, "swap_closed"))
+    expect hall.cora.get("/swaps/{id}").int_at("moves.0.from.slot") == hall.loom_slot
+  })
+}
+
 test "when a swap is approved and withdrawn at once, only one of those happens" {
   with_hall(hall => {
     id = hall.propose([(hall.spare, :shelf("B"))])
