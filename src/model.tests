@@ -67,6 +67,13 @@ fn is_sensible(moves: [Move]) -> Bool {
   )
 }
 
+fn place_json(place: Slot?) -> Text {
+  match place {
+    some(slot) => "\{\"slot\":{slot.id}}"
+    none => `{"shelf":"A"}`
+  }
+}
+
 fn send(moves: [Move]) -> Reply {
   museum.propose(
     admin(),
@@ -99,6 +106,18 @@ fn Model.approve(edit self, id: Int, moves: [Move]) {
   })
 
   expect admin().post("/swaps/{id}/approve", "").status() == if is_allowed { 200 } else { 409 }
+
+  swap = admin().get("/swaps/{id}")
+  expect swap.text_at("status") == if is_allowed { "approved" } else { "proposed" }
+  expect swap.int_at("moves.size") == moves.size
+  for at, (part, to) in moves {
+    expect swap.int_at("moves.{at}.part_id") == part.id
+    expect swap.json_at("moves.{at}.to") == place_json(to)
+    if is_allowed {
+      expect swap.json_at("moves.{at}.from") == place_json(@places[Int(part)])
+    }
+  }
+
   if is_allowed { @places = after } else { @waiting.push((id, copy moves)) }
 }
 
@@ -134,10 +153,7 @@ fn Model.take_action(edit self, action: Action) {
 fn Model.compare_with_server(self) {
   parts = admin().get("/parts")
   for at, place in @places {
-    expect parts.json_at("items.{at}.place") == match place {
-      some(slot) => "\{\"slot\":{slot.id}}"
-      none => `{"shelf":"A"}`
-    }
+    expect parts.json_at("items.{at}.place") == place_json(place)
   }
 
   for machine in Machine.all {
@@ -145,6 +161,16 @@ fn Model.compare_with_server(self) {
     listed = List.filled_by(reply.int_at("items.size"), at => reply.int_at("items.{at}.id"))
     expect listed == @missing(machine).map(part => part.id)
     if @loans.has(machine) { expect listed.is_empty() }
+    for at, part in @missing(machine) {
+      place = @places[Int(part)]
+      expect reply.json_at("items.{at}.place") == place_json(place)
+      if place is some(slot) {
+        expect reply.int_at("items.{at}.found_in.machine_id") == slot.machine.id
+        expect reply.text_at("items.{at}.found_in.slot_name") == slot.name
+      } else {
+        expect reply.json_at("items.{at}.found_in") == "null"
+      }
+    }
   }
 }
 
