@@ -10,3 +10,6 @@ limits src/main.stet
   only src/moving may use src/access.parts_for
   only src/loans may use src/access.loans_for
   nobody may use db.unchecked
+
+  // A swap is judged and saved in one serializable transaction, so nothing can move in between.
+  nobody may use db.all_read_committed, db.read_committed
