@@ -25,7 +25,7 @@
 - A part fits a slot if their types are spelled exactly alike, including case and spaces.
 - A slot is the home of at most one part. A part may be registered away from its home.
 - Only registered parts count. A machine with empty slots, or with no registered originals, can be lent.
-- No original can be registered for a machine while it's on loan.
+- No original can be registered for a machine while it's on loan. A slot can be, and stays empty until the machine returns.
 - Machines' names are unique, and so are the names of one machine's slots. Parts' and people's needn't be.
 - Machines, slots and parts can't be edited or deleted. A lost part can be moved to a shelf with a label such as "lost".
 - A swap has 1 to 500 moves, and a note of up to 2,000 characters. A name or a label has up to 200, and can't be blank.

@@ -58,11 +58,27 @@ A refusal is `{"error": "…"}`, and these have a `code` too:
 - **409, in conflict with how things stand:** `slot_taken`, `on_loan`, `parts_missing`, `swap_closed`, `loan_ended`, `home_taken`, `name_taken`.
 
 ## What's proved, checked and tested
-**Proved** (src/layout.stet and src/moving.stet): given the parts and slots that were loaded, a set of moves is judged possible exactly when each part exists and fits where it goes, no slot ends up with two parts, and every slot of a lent machine holds what it did before. Moves are only saved after passing that judgment. Loading the right rows and saving the moves are only tested.
+**Proved,** by the claims in src/layout.stet, moving.stet, swaps.stet, parts.stet and main.stet:
+- Given the parts and slots that were loaded, moves are judged possible exactly when each part exists and fits where it goes, no slot ends up with two parts, and every slot of a lent machine holds what it did before.
+- Given the same, a proposal's moves pass only if each part fits and no two are sent to one slot, and always pass if they could be made but for a loan.
+- Only two functions take the part table for writing. One adds a loose part, and the other saves moves. That one is only called once the layout has been loaded for those very moves and they've been judged possible, and then it always is.
+- Moves are only made by an approval or a registration. An approval first marks the swap approved, and then makes all of the moves that it read for that swap and no others. A registration moves only the new part, to the place that was given. Neither succeeds without saving its moves.
 
-**Checked by the database on every write,** whatever makes it (src/database.stet):
-- A part is on a shelf or in one slot that it fits, and no slot holds two.
-- A lent machine has all of its original parts in it, and is on only one loan.
-- A part's home never changes, and a closed swap is never opened again.
+The proofs stop at the SQL. They know which functions are called, in what order and with what values, but not which rows a statement reads or writes. So loading the right rows, saving the moves and adding a part loose are only tested. They also trust src/access.stet to hand out the part table for writing by `parts_for` alone.
 
-**Only tested:** who may do what; the list of missing parts; and that a swap is whole or untouched, and judged as of its approval, which rests on its being one serializable transaction. The tests compare the server with a plain model of the spec, race swaps against each other and against loans, inject crashes and lost replies into an approval, and run two real servers on one database.
+**Checked by the database at run time,** on each insert, update and delete, whichever program sends it (src/database.stet). A test tries to break each of these with plain SQL:
+- A part is on a shelf or in one slot that it fits, and no slot holds two. It's never deleted, and its home never changes.
+- A lent machine has all of its original parts in it, and is on only one loan. No part enters it, leaves it or moves inside it.
+- A swap only becomes approved if, at that commit, each of its parts is where it was sent.
+- A swap is closed once and never deleted. Its moves are never deleted, and none is added once it's closed. A move is only edited to record where its part came from, once, at approval.
+- A loan is never deleted, and is only edited to end it, once.
+- Whoever is named as approving or rejecting a swap, or as lending a machine, is a curator or the admin. Whoever is named as withdrawing a swap proposed it.
+
+The database doesn't know who is really calling, whether the recorded origin is true, or that a part which moves has a swap. So another program could move a part that isn't in a lent machine.
+
+**Only tested:**
+- *Who may do what.* Every route, including any that's added later, is tried as a volunteer against others' swaps and the curators' routes.
+- *What stays private.* A scene is played with two different borrowers, and another with two different proposals, and an outsider's replies have to be identical. A plain test checks that a token isn't logged, shown again or stored with its account.
+- *The list of missing parts, each swap's record, and that valid requests are accepted.* Generated days at the museum are compared with a plain model of the spec, and a search looks for requests that get a 500.
+- *That a swap is whole or untouched, and judged as of its approval,* which rests on its being one serializable transaction. `stet test --thorough` tries every single fault that the simulator has, such as a crash or a lost reply, during an approval, a loan, a return and a registration. It doesn't try every pair of faults.
+- *Races* between approvals, withdrawals, loans, returns and registrations, in about 16 orders each, and between two real servers on one database.
