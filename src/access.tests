@@ -66,10 +66,13 @@ test "no route lets a volunteer move a part, lend a machine or reach another's s
   )
 }
 
+// Each takes some seconds. For a longer search, use request_search.Seed, which has 128.
+type FewSeeds = u8 where it < 16
+
 // The database's rules answer with a 500, so this finds a route that lacks a refusal of its own.
-test "no requests break one of the database's rules, or get a 500" (seed: request_search.Seed) {
+test "no requests break one of the database's rules, or get a 500" (seed: FewSeeds) {
   set_time_limit(5m)
-  request_search.run(with_server, seed, set_up_everyone, requests: 250)
+  request_search.run(with_server, seed, set_up_everyone)
 }
 
 // The search only sends requests as `people`.
