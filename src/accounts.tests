@@ -1,5 +1,6 @@
 import json
-import server/scenarios { anonymous }
+import tasks
+import server/scenarios { anonymous, wait }
 import server/test_db
 import ./museum { new_person, admin, with_server, with_token }
 
@@ -26,6 +27,22 @@ test "a token works until it's replaced or revoked" {
     expect admin().delete(path).status() == 204
     expect second.get("/me").status() == 401
     expect admin().get("/accounts").text_at("items.0.name") == "vic"
+  })
+}
+
+test "a curator who's revoked while sending a loan doesn't lend the machine" {
+  museum.with_hall(hall => {
+    body = "\{\"machine_id\":{hall.loom},\"borrower\":\"Mill\"}"
+    (loan, revocation) = tasks.all(
+      () => hall.cora.with_slow_body(2s).post("/loans", body),
+      () => {
+        wait(1s)
+        admin().delete("/accounts/2/token")
+      },
+    )
+
+    expect revocation.status() == 204 and loan.status() == 401
+    expect test_db.rows("select id from loan").is_empty()
   })
 }
 
