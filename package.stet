@@ -11,5 +11,9 @@ limits src/main.stet
   only src/loans may use src/access.loans_for
   nobody may use db.unchecked
 
+  // The library's own callers don't notice a token that's revoked while a request is on its way.
+  nobody may use http.SignedIn.admit, http.Staff.admit, http.MaybeStaff.admit
+  nobody may use http.IfSignedIn.admit, verbs.HasRole.admit
+
   // A swap is judged and saved in one serializable transaction, so nothing can move in between.
   nobody may use db.all_read_committed, db.read_committed

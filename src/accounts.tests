@@ -46,6 +46,41 @@ test "a curator who's revoked while sending a loan doesn't lend the machine" {
   })
 }
 
+// Each kind of caller, by each kind of route. All of these work for the hall's curator, once she
+// has proposed a swap and lent the press.
+const requests: List<(Text, Text, Text)> = [
+  ("GET", "/me", "\{}"),
+  ("GET", "/parts/1", "\{}"),
+  ("POST", "/swaps", `{"moves":[{"part_id":1,"to":{"shelf":"C"}}]}`),
+  ("POST", "/swaps/1/withdraw", "\{}"),
+  ("GET", "/swaps", "\{}"),
+  ("GET", "/swaps/1", "\{}"),
+  ("GET", "/loans", "\{}"),
+  ("GET", "/machines/1/missing", "\{}"),
+  ("POST", "/swaps/1/approve", "\{}"),
+  ("POST", "/loans/1/return", "\{}"),
+]
+
+test "a request is only carried out if its token still works then" {
+  (method, path, body) = each(requests)
+  change = each("none", "revoke", "replace")
+  museum.with_hall(hall => {
+    _ = museum.created(museum.propose(hall.cora, [(hall.spare, :shelf("B"))]))
+    _ = museum.created(hall.lend(hall.press))
+
+    (reply, _) = tasks.all(
+      () => hall.cora.with_slow_body(2s).call(method, path, body),
+      () => {
+        wait(1s)
+        if change == "revoke" { expect admin().delete("/accounts/2/token").status() == 204 }
+        if change == "replace" { expect admin().post("/accounts/2/token", "").status() == 201 }
+      },
+    )
+
+    if change == "none" { expect reply.status() is 200 | 201 } else { expect reply.status() == 401 }
+  })
+}
+
 test "only the admin manages accounts" {
   with_server(() => {
     for person in [new_person("vic", "volunteer"), new_person("cora", "curator")] {
