@@ -78,6 +78,7 @@ The database doesn't know who is really calling, whether the recorded origin is 
 
 **Only tested:**
 - *Who may do what.* Every route, including any that's added later, is tried as a volunteer against others' swaps and the curators' routes.
+- *That a revoked token stops at once.* Each kind of caller is tried with its token revoked or replaced halfway through a request. package.stet stops a route from taking one of the library's callers, which wouldn't notice.
 - *What stays private.* A scene is played with two different borrowers, and another with two different proposals, and an outsider's replies have to be identical. A plain test checks that a token isn't logged, shown again or stored with its account.
 - *The list of missing parts, each swap's record, and that valid requests are accepted.* Generated days at the museum are compared with a plain model of the spec, and a search looks for requests that get a 500.
 - *That a swap is whole or untouched, and judged as of its approval,* which rests on its being one serializable transaction. `stet test --thorough` tries every single fault that the simulator has, such as a crash or a lost reply, during an approval, a loan, a return and a registration. It doesn't try every pair of faults.

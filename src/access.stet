@@ -1,10 +1,12 @@
 // Who is calling, and which rows they may reach. A statement takes each table from one of these
 // functions, so a handler can't change a table unless its caller is allowed to.
 
+import error
 import json { Json }
 import keys
 import sql { Row }
 import server/auth
+import server/db { Tx }
 import server/http { MaybeStaff, SignedIn, Staff }
 import server/row_ids { Id }
 import server/tables
@@ -19,45 +21,93 @@ pub type Role = volunteer | curator | admin
 pub Role is Json
 pub Role is Row
 
-// Anyone who has signed in, whatever their role.
-pub type Member = SignedIn<Text>
-
-// A curator, or the admin.
-pub type Curator = Staff<Text>
-
-// Anyone who has signed in, along with whether they're a curator.
-pub type MaybeCurator = MaybeStaff<Text>
-
-// Whoever has ADMIN_TOKEN. Only they hand out tokens, so one curator can't sign in as another.
-pub check Admin { staff: Staff<Text> }
-
-pub Admin is verbs.Caller<Text> {
-  checks = ["admin"]
-  role = Int(Role.admin)
-  fn admit(take by: Staff<Text>, _given: (), edit _tx: verbs.NoDatabase) -> Admin {
-    Admin { staff: by }
-  }
-}
-
-// The first migration adds this account.
-const admin_id: Str = "1"
-
-data TokenOwner is Row { id: Int, role: Role }
+// Whose token a request came with, and which one it was.
+pub type Bearer { account: AccountId, token: Token }
 
 // The admin's token is a setting. Every other is stored, as its hash.
-pub fn sign_in(request: http.SignInRequest, admin_token: keys.Key) -> auth.SignIn<Text> {
+type Token = setting | stored([u8; 32])
+
+// The first migration adds this account.
+const admin_id = AccountId(1)
+
+data TokenOwner is Row { id: AccountId, role: Role }
+
+pub fn sign_in(request: http.SignInRequest, admin_token: keys.Key) -> auth.SignIn<Bearer> {
   proof = auth.verify_key("ADMIN_TOKEN", request.bearer(), admin_token) catch e {
     return auth.key_unavailable(e)
   }
 
   if proof is not none {
-    return auth.by_proof_lookup(proof, _ => :found(copy admin_id, Int(Role.admin)))
+    admin = Bearer { account: admin_id, token: :setting }
+    return auth.by_proof_lookup_with_id(proof, _ => :found(admin, Int(Role.admin)), owner_id)
   }
 
-  auth.by_hash(request.bearer(), hash => {
+  auth.by_hash_with_id(request.bearer(), hash => {
     owner = Accounts.whole().find_by_token<TokenOwner>("token_hash", hash) else return :unknown
-    :found("{owner.id}", Int(owner.role))
-  })
+    :found(Bearer { account: owner.id, token: :stored(hash) }, Int(owner.role))
+  }, owner_id)
+}
+
+fn owner_id(bearer: Bearer) -> Text { "{bearer.account.value}" }
+
+// A token may be revoked or replaced between sign-in and the handler, while the request's body is
+// on its way or it waits for the database. So each caller below is admitted by looking again, which
+// for a write is in its own transaction.
+fn confirm_token(edit tx: Tx, caller: SignedIn<Bearer>) {
+  :stored(hash) = caller.id.token else return
+  account = Accounts.readable(caller.owner())
+  if tx.one<AccountId>("select id from {account} where token_hash = {hash}") is none {
+    fail error.new(401, "sign in to do this")
+  }
+}
+
+// Anyone who has signed in, whatever their role.
+pub check Member { pub readonly id: AccountId, by: SignedIn<Bearer> }
+
+pub Member is verbs.Caller<Bearer> {
+  checks = ["token"]
+  fn admit(take by: SignedIn<Bearer>, _given: (), edit tx: Tx) -> Member {
+    confirm_token(edit tx, by)
+    Member { id: by.id.account, by }
+  }
+}
+
+// A curator, or the admin.
+pub check Curator { pub readonly id: AccountId, staff: Staff<Bearer> }
+
+pub Curator is verbs.Caller<Bearer> {
+  checks = ["token"]
+  fn admit(take by: Staff<Bearer>, _given: (), edit tx: Tx) -> Curator {
+    confirm_token(edit tx, http.caller_of_staff(by))
+    Curator { id: by.id.account, staff: by }
+  }
+}
+
+// Anyone who has signed in, along with whether they're a curator.
+pub check MaybeCurator { member: Member, curator: Curator? }
+
+pub MaybeCurator is verbs.Caller<Bearer> {
+  checks = ["token"]
+  fn admit(take by: MaybeStaff<Bearer>, _given: (), edit tx: Tx) -> MaybeCurator {
+    confirm_token(edit tx, by.caller)
+    id = by.caller.id.account
+    MaybeCurator {
+      member: Member { id, by: by.caller },
+      curator: by.staff.map(staff => Curator { id, staff }),
+    }
+  }
+}
+
+// Whoever has ADMIN_TOKEN, which can't change while the server runs. Only they hand out tokens, so
+// one curator can't sign in as another.
+pub check Admin { staff: Staff<Bearer> }
+
+pub Admin is verbs.Caller<Bearer> {
+  checks = ["admin"]
+  role = Int(Role.admin)
+  fn admit(take by: Staff<Bearer>, _given: (), edit _tx: verbs.NoDatabase) -> Admin {
+    Admin { staff: by }
+  }
 }
 
 // ## Accounts
@@ -75,12 +125,7 @@ pub Accounts is row_ids.Table {
   fn column() -> row_ids.Column { Accounts.whole().ids_in("id") }
 }
 
-// `caller_id` is a signed-in caller's `id`.
-pub fn account_id(caller_id: Str) -> AccountId {
-  AccountId(caller_id.to_int() else panic("sign_in names each caller by their account's id"))
-}
-
-pub fn own_account(member: Member) -> sql.Rows<Accounts> { Accounts.readable(member.owner()) }
+pub fn own_account(member: Member) -> sql.Rows<Accounts> { Accounts.readable(member.by.owner()) }
 
 // This leaves out the admin's own account, since a stored token for it would outlast a change of
 // ADMIN_TOKEN.
@@ -108,7 +153,7 @@ pub Machines is row_ids.Table {
 pub fn machines() -> sql.Rows<MachineRow> { Machines.readable() }
 
 pub fn machines_for(curator: Curator) -> sql.Writable<Machines, sql.Everyone> {
-  Machines.whole().for_staff(curator)
+  Machines.whole().for_staff(curator.staff)
 }
 
 pub type Slots {}
@@ -128,7 +173,7 @@ pub Slots is row_ids.Table {
 pub fn slots() -> sql.Rows<SlotRow> { Slots.readable() }
 
 pub fn slots_for(curator: Curator) -> sql.Writable<Slots, sql.Everyone> {
-  Slots.whole().for_staff(curator)
+  Slots.whole().for_staff(curator.staff)
 }
 
 pub type Parts {}
@@ -156,7 +201,7 @@ pub Parts is row_ids.Table {
 pub fn parts() -> sql.Rows<PartRow> { Parts.readable() }
 
 pub fn parts_for(curator: Curator) -> sql.Writable<Parts, sql.Everyone> {
-  Parts.whole().for_staff(curator)
+  Parts.whole().for_staff(curator.staff)
 }
 
 // ## Loans
@@ -178,7 +223,7 @@ pub fn lent_machines() -> sql.Rows<LentMachine> {
 }
 
 pub fn loans_for(curator: Curator) -> sql.Writable<Loans, sql.Everyone> {
-  Loans.whole().for_staff(curator)
+  Loans.whole().for_staff(curator.staff)
 }
 
 // ## Swaps
@@ -198,16 +243,16 @@ pub Swaps is row_ids.Table {
   fn column() -> row_ids.Column { Swaps.whole().ids_in("id") }
 }
 
-pub fn own_swaps(member: Member) -> sql.Writable<Swaps> { Swaps.writable(member.owner()) }
+pub fn own_swaps(member: Member) -> sql.Writable<Swaps> { Swaps.writable(member.by.owner()) }
 
 pub fn swaps_for(curator: Curator) -> sql.Writable<Swaps, sql.Everyone> {
   tables.any_owner_references<Swaps>()  // A curator is named in the swaps that they close.
-  Swaps.whole().for_staff(curator)
+  Swaps.whole().for_staff(curator.staff)
 }
 
 pub fn visible_swaps(caller: MaybeCurator) -> sql.Rows<Swaps> {
-  if caller.staff is some(curator) { return swaps_for(curator).read_only() }
-  Swaps.readable(caller.caller.owner())
+  if caller.curator is some(curator) { return swaps_for(curator).read_only() }
+  Swaps.readable(caller.member.by.owner())
 }
 
 pub type SwapMoves {}
@@ -219,14 +264,14 @@ SwapMoves is tables.OfParent {
 }
 
 pub fn own_moves(member: Member, id: SwapId) -> sql.Writable<SwapMoves> {
-  SwapMoves.under(Swaps.as_parents(member.owner())).writable().under_parent(id)
+  SwapMoves.under(Swaps.as_parents(member.by.owner())).writable().under_parent(id)
 }
 
 pub fn moves_for(curator: Curator) -> sql.Writable<SwapMoves, sql.Everyone> {
-  SwapMoves.whole(Swaps.whole()).for_staff(curator)
+  SwapMoves.whole(Swaps.whole()).for_staff(curator.staff)
 }
 
 pub fn visible_moves(caller: MaybeCurator) -> sql.Rows<SwapMoves> {
-  if caller.staff is some(curator) { return moves_for(curator).read_only() }
-  SwapMoves.under(Swaps.as_parents(caller.caller.owner())).readable()
+  if caller.curator is some(curator) { return moves_for(curator).read_only() }
+  SwapMoves.under(Swaps.as_parents(caller.member.by.owner())).readable()
 }

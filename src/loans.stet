@@ -6,12 +6,12 @@ import server/db { Page, Tx }
 import server/http { Created }
 import server/row
 import server/verbs { Verbs }
-import ./access { AccountId, Curator, LoanId, MachineId }
+import ./access { AccountId, Bearer, Curator, LoanId, MachineId }
 import ./fields { Name, Paging }
 import ./machines
 import ./originals
 
-pub fn add_routes(edit router: http.Router<Text>) {
+pub fn add_routes(edit router: http.Router<Bearer>) {
   router.read("GET /loans", list_loans)
   router.change("POST /loans", lend)
   router.change("POST /loans/:id/return", record_return)
@@ -59,7 +59,7 @@ fn lend(curator: Curator, edit tx: Tx, new: NewLoan) -> Created<Loan> {
 
   Created(row.required(tx.execute_one<Loan>("""
     insert into {access.loans_for(curator)} (machine_id, borrower, lent_by)
-    values ({machine.id}, {new.borrower}, {access.account_id(curator.id)}) returning *
+    values ({machine.id}, {new.borrower}, {curator.id}) returning *
     """)))
 }
 

@@ -6,10 +6,10 @@ import server/db { Page, Tx }
 import server/http { Created }
 import server/row
 import server/verbs { Verbs }
-import ./access { Curator, MachineId, Member, PartId, SlotId }
+import ./access { Bearer, Curator, MachineId, Member, PartId, SlotId }
 import ./fields { Name, Paging }
 
-pub fn add_routes(edit router: http.Router<Text>) {
+pub fn add_routes(edit router: http.Router<Bearer>) {
   router.read("GET /machines", list_machines)
   router.query("GET /machines/:id", show_machine)
   router.change("POST /machines", add_machine)

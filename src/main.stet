@@ -9,7 +9,7 @@ import system
 import server/config
 import server/db { Db }
 import server/http
-import ./access { Role }
+import ./access { Bearer, Role }
 import ./accounts
 import ./database
 import ./loans
@@ -27,7 +27,7 @@ claim never uses moving.save_places except [moving.make_moves]
 // A part only moves when a swap is approved, or to its first place when it's registered.
 claim never uses moving.make_moves except [swaps.approve, parts.add_part]
 
-fn add_routes(edit router: http.Router<Text>) {
+fn add_routes(edit router: http.Router<Bearer>) {
   accounts.add_routes(edit router)
   machines.add_routes(edit router)
   parts.add_routes(edit router)

@@ -5,12 +5,12 @@ import sql { Row }
 import server/db { Page, Tx }
 import server/http
 import server/verbs { Verbs }
-import ./access { Curator, MachineId, PartRow }
+import ./access { Bearer, Curator, MachineId, PartRow }
 import ./fields { Paging }
 import ./machines
 import ./parts { Part }
 
-pub fn add_routes(edit router: http.Router<Text>) {
+pub fn add_routes(edit router: http.Router<Bearer>) {
   router.query("GET /machines/:id/missing", list_missing)
 }
 

@@ -4,12 +4,12 @@ import json { Json }
 import server/db { Page, Tx }
 import server/http { Created }
 import server/verbs { Verbs }
-import ./access { Curator, MachineId, Member, PartId, PartRow, SlotId }
+import ./access { Bearer, Curator, MachineId, Member, PartId, PartRow, SlotId }
 import ./fields { Name, Paging }
 import ./layout { Place }
 import ./moving
 
-pub fn add_routes(edit router: http.Router<Text>) {
+pub fn add_routes(edit router: http.Router<Bearer>) {
   router.read("GET /parts", list_parts)
   router.query("GET /parts/:id", show_part)
   router.change("POST /parts", add_part)

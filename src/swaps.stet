@@ -8,13 +8,13 @@ import server/http { Created }
 import server/row
 import server/verbs { Verbs }
 import ./access {
-  AccountId, Curator, MaybeCurator, Member, PartId, SlotId, SwapId, SwapMoves, Swaps,
+  AccountId, Bearer, Curator, MaybeCurator, Member, PartId, SlotId, SwapId, SwapMoves, Swaps,
 }
 import ./fields { Name, Paging }
 import ./layout { Moves, Place }
 import ./moving
 
-pub fn add_routes(edit router: http.Router<Text>) {
+pub fn add_routes(edit router: http.Router<Bearer>) {
   router.read("GET /swaps", list_swaps)
   router.query("GET /swaps/:id", show_swap)
 
@@ -178,7 +178,7 @@ fn close<W: sql.Ownership>(
   swaps: sql.Writable<Swaps, W>,
   id: SwapId,
   status: Status,
-  by: Str,
+  by: AccountId,
 ) -> Summary {
   current = error.found(tx.find<Summary>(swaps, id)).status
   if current != :proposed {
@@ -186,7 +186,7 @@ fn close<W: sql.Ownership>(
   }
 
   row.required(tx.execute_one<Summary>("""
-    update {swaps} set status = {status}, closed_by = {access.account_id(by)}, closed_at = now()
+    update {swaps} set status = {status}, closed_by = {by}, closed_at = now()
     where id = {id} returning *
     """))
 }
