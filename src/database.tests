@@ -197,6 +197,17 @@ test "no part enters a lent machine, leaves it or moves inside it" {
   })
 }
 
+test "a lent machine doesn't lose a part along with its slot" {
+  museum.with_rows([collection, lend], () => {
+    expect_refused("slot_is_never_forgotten", [
+      """
+        with gone as (delete from slot where id = 2 returning *)
+        insert into slot (id, machine_id, name, part_type) select id, 2, name, part_type from gone
+        """,
+    ])
+  })
+}
+
 test "a loan is never deleted or edited, and ends once" {
   rule = "loan_only_ends_once"
   museum.with_rows([collection, lend], () => {
