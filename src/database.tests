@@ -208,6 +208,51 @@ test "a lent machine doesn't lose a part along with its slot" {
   })
 }
 
+// Nothing refers to these, so no foreign key protects them.
+const unused_rows: Sql = """
+  insert into account (id, name, role) values (9, 'Vic', 'volunteer');
+  insert into machine (id, name) values (9, 'Lathe');
+  insert into slot (id, machine_id, name, part_type) values (9, 2, 'b', 'valve');
+  insert into part (id, name, part_type, shelf) values (9, 'V9', 'valve', 'A');
+  insert into loan (id, machine_id, borrower, lent_by) values (9, 2, 'Mill', 1)
+  """
+
+// Each table that has ids, with a statement that deletes a row and one that renumbers it.
+const ways_to_free_an_id: [(Str, Sql, Sql)] = [
+  ("account", "delete from account where id = 9", "update account set id = 10 where id = 9"),
+  ("loan", "delete from loan", "update loan set id = 10, returned_at = now()"),
+  ("machine", "delete from machine where id = 9", "update machine set id = 10 where id = 9"),
+  ("part", "delete from part where id = 9", "update part set id = 10 where id = 9"),
+  ("slot", "delete from slot where id = 9", "update slot set id = 10 where id = 9"),
+  (
+    "swap",
+    "with gone as (delete from swap returning *) insert into swap select * from gone",
+    """
+      with moved as (update swap set id = 10 returning *)
+      insert into swap (id, note, proposed_by) select 1, 'new', 1 from moved
+      """,
+  ),
+]
+
+// Every other rule goes by ids, so a row that took over another's id would get around them.
+test "an id always names the same row" {
+  museum.with_rows([collection, proposal, unused_rows], () => {
+    tables = test_db.rows("""
+      select table_name::text from information_schema.columns
+      where table_schema = 'public' and column_name = 'id' and column_default like 'nextval%'
+      order by 1
+      """)
+    expect tables.size == ways_to_free_an_id.size
+    for at, way in ways_to_free_an_id { expect tables[at][0] == way.0 }
+
+    (name, delete, renumber) = each(ways_to_free_an_id)
+    expect_refused("{name}_is_never_forgotten", [delete])
+    expect_refused(if name == "loan" { "loan_only_ends_once" } else { "{name}_keeps_its_id" }, [
+      renumber,
+    ])
+  })
+}
+
 test "a loan is never deleted or edited, and ends once" {
   rule = "loan_only_ends_once"
   museum.with_rows([collection, lend], () => {
