@@ -18,6 +18,7 @@
 8. No swap or loan is ever deleted or rewritten. A swap is closed once, with the moves that were proposed, and a loan ends once.
 9. Only curators learn who has borrowed a machine, or what someone else has proposed. A token is shown once, and isn't stored.
 10. Once a token has been revoked or replaced, no request is carried out with it, even one that was already being sent. Only one that's already at work in the database may finish.
+11. An id always names the same account, machine, slot, part, swap or loan.
 
 ## Other rules
 - A proposal reserves nothing. It's refused only if it could never be approved, so it may name a taken slot or a lent machine.

@@ -72,6 +72,7 @@ The proofs stop at the SQL. They know which functions are called, in what order 
 - A swap only becomes approved if, at that commit, each of its parts is where it was sent.
 - A swap is closed once and never deleted. Its moves are never deleted, and none is added once it's closed. A move is only edited to record where its part came from, once, at approval.
 - A loan is never deleted, and is only edited to end it, once.
+- No account, machine, slot, part, swap or loan is deleted or given another id.
 - Whoever is named as approving or rejecting a swap, or as lending a machine, is a curator or the admin. Whoever is named as withdrawing a swap proposed it.
 
 The database doesn't know who is really calling, whether the recorded origin is true, or that a part which moves has a swap. So another program could move a part that isn't in a lent machine.

@@ -231,5 +231,15 @@ pub Migrations is db.Schema {
       "exists (select 1 from account where id = new.lent_by and role in ('curator', 'admin'))",
     ).ignorable(),
     db_rules.on_update("account_keeps_its_role", "account", "new.role = old.role").ignorable(),
+
+    // The rules go by ids, so no row may give up its id for another to take.
+    db_rules.on_delete("account_is_never_forgotten", "account", "false").ignorable(),
+    db_rules.on_delete("machine_is_never_forgotten", "machine", "false").ignorable(),
+    db_rules.on_delete("slot_is_never_forgotten", "slot", "false").ignorable(),
+    db_rules.on_update("account_keeps_its_id", "account", "new.id = old.id").ignorable(),
+    db_rules.on_update("machine_keeps_its_id", "machine", "new.id = old.id").ignorable(),
+    db_rules.on_update("slot_keeps_its_id", "slot", "new.id = old.id").ignorable(),
+    db_rules.on_update("part_keeps_its_id", "part", "new.id = old.id").ignorable(),
+    db_rules.on_update("swap_keeps_its_id", "swap", "new.id = old.id").ignorable(),
   ]
 }
