@@ -60,11 +60,11 @@ A refusal is `{"error": "…"}`, and these have a `code` too:
 ## What's proved, checked and tested
 **Proved,** by the claims in src/layout.stet, moving.stet, swaps.stet, parts.stet and main.stet:
 - Given the parts and slots that were loaded, moves are judged possible exactly when each part exists and fits where it goes, no slot ends up with two parts, and every slot of a lent machine holds what it did before.
-- Given the same, a proposal's moves pass only if each part fits and no two are sent to one slot, and always pass if they could be made but for a loan.
+- A proposal only succeeds if all of the moves that were sent have passed a check. Given the parts and slots that were loaded, they pass exactly when each part exists and fits, and no two are sent to one slot.
 - Only two functions take the part table for writing. One adds a loose part, and the other saves moves. That one is only called once the layout has been loaded for those very moves and they've been judged possible, and then it always is.
 - Moves are only made by an approval or a registration. An approval first marks the swap approved, and then makes all of the moves that it read for that swap and no others. A registration moves only the new part, to the place that was given. Neither succeeds without saving its moves.
 
-The proofs stop at the SQL. They know which functions are called, in what order and with what values, but not which rows a statement reads or writes. So loading the right rows, saving the moves and adding a part loose are only tested. They also trust src/access.stet to hand out the part table for writing by `parts_for` alone.
+The proofs stop at the SQL. They know which functions are called, in what order and with what values, but not which rows a statement reads or writes. So loading the right rows, saving a proposal or its moves, and adding a part loose are only tested. Nothing is proved about the routes that lend and return a machine, whose rules the database checks. They also trust src/access.stet to hand out the part table for writing by `parts_for` alone.
 
 **Checked by the database at run time,** on each insert, update and delete, whichever program sends it (src/database.stet). A test tries to break each of these with plain SQL:
 - A part is on a shelf or in one slot that it fits, and no slot holds two. It's never deleted, and its home never changes.

@@ -85,12 +85,11 @@ pub fn Layout.flaw(self, moves: Moves) -> Obstacle? {
   // Moves that could be made are never turned away.
   claim if @all_fit(moves) and @leaves_no_slot_shared(moves) { result is none }
 
-  // Moves that are let through all fit, and send no two parts to one slot.
-  claim if result is none {
-    @all_fit(moves) and every a, first in moves {
+  // They pass exactly when they all fit and send no two parts to one slot, even if that's taken.
+  claim (result is none)
+    == (@all_fit(moves) and every a, first in moves {
       every b, second in moves { a == b or first is :shelf(_) or first != second }
-    }
-  }
+    })
 
   @misfit(moves) else shared_slot(moves).map(id => Obstacle.slot_named_twice(id))
 }

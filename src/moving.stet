@@ -45,6 +45,11 @@ pub fn add_loose(
 
 // Fails if the moves could never be made, wherever the parts go in the meantime.
 pub fn check_possible(edit tx: Tx, moves: Moves) {
+  // It loads a layout for these very moves, and then fails only if they have a flaw.
+  claim before load_layout(_, judged) { identical(judged, moves) }
+  claim if succeeds { last load_layout returned now and now.flaw(moves) is none }
+  claim if last load_layout returned now and now.flaw(moves) is none { succeeds }
+
   if load_layout(edit tx, moves).flaw(moves) is some(flaw) { fail refusal(flaw) }
 }
 

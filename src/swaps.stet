@@ -92,6 +92,12 @@ data Proposal is Json { note: Note = "", moves: MoveList }
 
 // A proposal reserves nothing, and is refused only if it could never be approved.
 fn propose(member: Member, edit tx: Tx, new: Proposal) -> Created<Swap> {
+  // It only succeeds if all of the moves that were sent have passed the check together.
+  claim if succeeds {
+    last moving.check_possible(_, checked) returned _
+      and every move in new.moves { checked.get(move.part_id) == move.to }
+  }
+
   moves = by_part(new.moves)
   moving.check_possible(edit tx, moves)
 
@@ -118,6 +124,10 @@ fn propose(member: Member, edit tx: Tx, new: Proposal) -> Created<Swap> {
 }
 
 fn by_part(list: [NewMove]) -> Moves {
+  claim if succeeds {
+    every move in list { result.get(move.part_id) == move.to }
+  }
+
   var moves = Moves()
   for move in list {
     if moves.has(move.part_id) {
