@@ -3,9 +3,13 @@
 ## Open questions about the spec
 - **Does "back in it" mean the machine, or the very slot?** We take it to mean the machine. If two of its own valves have changed places, neither is missing, and it can be lent.
 - **May anything else in a lent machine change?** The spec only pins its original parts. Since the machine is away, we let no part enter it, leave it or move inside it.
-- **May a machine be lent with a borrowed part in it?** We allow that, once all of its own are in it too. The borrowed part is then away until the machine returns.
-- **What if a part has moved since a swap was proposed?** A move names a part and where it should go, and not where it comes from. Approval takes the part from wherever it is then.
+- **May a machine be lent with a borrowed part in it?** We allow that, once all of its own are in it too. The borrowed part is then away until the machine returns, and until then its own machine can't be made whole or lent. The alternative is to refuse such a loan.
+- **What if a part has moved since a swap was proposed?** A move names a part and where it should go, and not where it comes from. Approval takes the part from wherever it is then, so an old proposal can take it out of a machine that it has since been put in. The alternative is to refuse that approval.
 - **May a curator approve their own proposal?** Yes, since a small museum may have only one.
+- **What if an original is destroyed, or was registered with the wrong home?** A home is final, so that machine can't be lent until the part is recorded as being in it. The alternative is to let a curator write a part off, on the record.
+- **How much may one volunteer propose?** We trust them, and set no limit. The largest proposal stores about 1 MB, half of it for good, so a stolen token could fill the disk until it's revoked. The alternative is a daily quota.
+- **May a volunteer know how many swaps others have proposed?** They can tell, since swaps are numbered in order, though not what's in them. The alternative is random ids.
+- **Will other programs write to the database?** We assume not, and README.md lists what they could still get wrong. The alternative is to record every move in the database itself, and have it check labels too.
 
 ## What must always hold
 1. Every part is in exactly one place: on a shelf, or in one slot that it fits.
@@ -28,8 +32,9 @@
 - A slot is the home of at most one part. A part may be registered away from its home.
 - Only registered parts count. A machine with empty slots, or with no registered originals, can be lent.
 - No original can be registered for a machine while it's on loan. A slot can be, and stays empty until the machine returns.
-- Machines' names are unique, and so are the names of one machine's slots. Parts' and people's needn't be.
+- Machines' names are unique, and so are the names of one machine's slots, going by their exact spelling. Parts' and people's needn't be.
 - Machines, slots and parts can't be edited or deleted. A lost part can be moved to a shelf with a label such as "lost".
 - A swap has 1 to 500 moves, and a note of up to 2,000 characters. A name or a label has up to 200, and can't be blank.
 - An account has one token at a time, which doesn't expire, and its role never changes. Revoking a token leaves the account's proposals open.
-- Swaps are numbered in order, so a volunteer can tell how many others have proposed, though not what.
+- A swap or a loan names people by their account's id, and only the admin can look up who that is.
+- `GET /healthz` says that the server is up, even if the database is down.

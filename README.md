@@ -51,7 +51,7 @@ A curator may do all that a volunteer may, and the admin all that a curator may.
 | `GET /loans` | curator | Filter by `machine_id`, or by `status`: `out` or `returned` |
 | `GET /healthz` | anyone | |
 
-A list is `{"items": […], "next": …}`, with up to 200 items, and no `next` on its last page. Pass `next` as `?after=` for the rest, and `?limit=` for fewer. A write that's sent again with the same `Idempotency-Key` header gets the first reply, apart from a new token.
+A list is `{"items": […], "next": …}`, with up to 200 items, and no `next` on its last page. Pass `next` as `?after=` for the rest, and `?limit=` for fewer. A write that's sent again with the same `Idempotency-Key` header within a day gets the first reply, apart from a new token. If that reply was over 1 MiB, the repeat gets 409 `already_done`.
 
 A refusal is `{"error": "…"}`, and these have a `code` too:
 - **422, wrong in itself:** `unknown_part`, `unknown_slot`, `wrong_type`, `part_named_twice`, `slot_named_twice`.
@@ -75,11 +75,11 @@ The proofs stop at the SQL. They know which functions are called, in what order 
 - No account, machine, slot, part, swap or loan is deleted or given another id.
 - Whoever is named as approving or rejecting a swap, or as lending a machine, is a curator or the admin. Whoever is named as withdrawing a swap proposed it.
 
-The database doesn't know who is really calling, whether the recorded origin is true, or that a part which moves has a swap. So another program could move a part that isn't in a lent machine.
+The database doesn't know who is really calling, whether the recorded origin is true, or that a part which moves has a swap. So another program could move a part that isn't in a lent machine, change a loose spare's type, or add a move to a swap that's still proposed. It could also save a shelf's label that's blank or too long, and any request that reads that row then gets a 500.
 
 **Only tested:**
 - *Who may do what.* Every route, including any that's added later, is tried as a volunteer against others' swaps and the curators' routes.
-- *That a revoked token stops at once.* Each kind of caller is tried with its token revoked or replaced halfway through a request. package.stet stops a route from taking one of the library's callers, which wouldn't notice.
+- *That a revoked token stops working, even for a request that's on its way.* Each kind of caller is tried with its token revoked or replaced halfway through a request. package.stet stops a route from taking one of the library's callers, which wouldn't notice.
 - *What stays private.* A scene is played with two different borrowers, and another with two different proposals, and an outsider's replies have to be identical. A plain test checks that a token isn't logged, shown again or stored with its account.
 - *The list of missing parts, each swap's record, and that valid requests are accepted.* Generated days at the museum are compared with a plain model of the spec, and a search looks for requests that get a 500.
 - *That a swap is whole or untouched, and judged as of its approval,* which rests on its being one serializable transaction. `stet test --thorough` tries every single fault that the simulator has, such as a crash or a lost reply, during an approval, a loan, a return and a registration. It doesn't try every pair of faults.
