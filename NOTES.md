@@ -1,40 +1,46 @@
 # Notes
 
 ## Open questions about the spec
-- **Does "back in it" mean the machine, or the very slot?** We take it to mean the machine. If two of its own valves have changed places, neither is missing, and it can be lent.
-- **May anything else in a lent machine change?** The spec only pins its original parts. Since the machine is away, we let no part enter it, leave it or move inside it.
-- **May a machine be lent with a borrowed part in it?** We allow that, once all of its own are in it too. The borrowed part is then away until the machine returns, and until then its own machine can't be made whole or lent. The alternative is to refuse such a loan.
-- **What if a part has moved since a swap was proposed?** A move names a part and where it should go, and not where it comes from. Approval takes the part from wherever it is then, so an old proposal can take it out of a machine that it has since been put in. The alternative is to refuse that approval.
-- **May a curator approve their own proposal?** Yes, since a small museum may have only one.
-- **What if an original is destroyed, or was registered with the wrong home?** A home is final, so that machine can't be lent until the part is recorded as being in it. The alternative is to let a curator write a part off, on the record.
-- **How much may one volunteer propose?** We trust them, and set no limit. The largest proposal stores about 1 MB, half of it for good, so a stolen token could fill the disk until it's revoked. The alternative is a daily quota.
-- **May a volunteer know how many swaps others have proposed?** They can tell, since swaps are numbered in order, though not what's in them. The alternative is random ids.
-- **Will other programs write to the database?** We assume not, and README.md lists what they could still get wrong. The alternative is to record every move in the database itself, and have it check labels too.
+- **May a curator make a missing original a spare?** A destroyed original isn't to be written off, but the service can't tell that from mending a slip. So we allow it, as the ticket's rules do. Its machine is then cleared for loan, and the correction says who did that and why. The alternative is to have a second curator agree.
 
 ## What must always hold
 1. Every part is in exactly one place: on a shelf, or in one slot that it fits.
 2. No slot holds two parts.
 3. A swap happens completely or not at all, and at most once. It's judged by where the parts are when it's approved, and it's marked approved exactly when its moves are made.
-4. A machine only goes on loan with all of its original parts in it, and no part enters it, leaves it or moves inside it until it returns.
+4. A lent machine has all of its originals in it, and which parts those are doesn't change until it returns, even if a correction and a loan are sent at the same moment. Until then no part enters it, leaves it or moves inside it.
 5. A machine is never on two loans at once.
 6. Only a curator moves a part or lends a machine.
-7. A part's original home is never forgotten or changed.
+7. A part's home changes only by a curator's correction, which is recorded with the change and is never edited or deleted. So every home that a part has had can still be read.
 8. No swap or loan is ever deleted or rewritten. A swap is closed once, with the moves that were proposed, and a loan ends once.
-9. Only curators learn who has borrowed a machine, or what someone else has proposed. A token is shown once, and isn't stored.
+9. Only curators learn who has borrowed a machine, what someone else has proposed, or what a correction says. A token is shown once, and isn't stored.
 10. Once a token has been revoked or replaced, no request is carried out with it, even one that was already being sent. Only one that's already at work in the database may finish.
-11. An id always names the same account, machine, slot, part, swap or loan.
+11. An id always names the same account, machine, slot, part, swap, loan or correction.
+12. A slot is the home of at most one part, and that part fits it.
 
 ## Other rules
+- An original is "back in" its machine if it's in any of that machine's slots. If two of its own valves have changed places, neither is missing.
+- A machine may be lent with a borrowed part in it. That part is away until the machine returns, and until then its own machine can't be made whole or lent.
+- A destroyed original isn't written off. It's missing, and its machine isn't cleared.
+- A move doesn't say where its part comes from. Approval takes the part from wherever it is then, even a machine that it has since been put in.
+- A curator may approve their own proposal.
+- Proposals have no quota.
+- Swaps are numbered in order, so a volunteer can tell how many others have proposed.
+- No other program writes to the database.
 - A proposal reserves nothing. It's refused only if it could never be approved, so it may name a taken slot or a lent machine.
 - A swap whose approval is refused stays proposed, and may be approved later.
 - A move to where the part already is does nothing, and is allowed even in a lent machine.
 - A part fits a slot if their types are spelled exactly alike, including case and spaces.
-- A slot is the home of at most one part. A part may be registered away from its home.
+- A part may be registered away from its home.
+- A correction gives a part another home, or none, and a spare may be given one. Slots, missing lists and clearance for loan then go by the new home, and the old one is free for another original.
+- A correction moves no part, and changes no swap or loan. Where the part sits doesn't matter, even if that's in a lent machine.
+- A correction is refused for the first of these: a bad body, an unknown part, `unknown_slot` or `wrong_type`, `same_home`, `on_loan` if either home is in a lent machine, and `home_taken`.
+- A correction is of one part. To exchange two parts' homes, first make one of them a spare. Its machine doesn't miss it in the meantime.
+- A correction's reason has up to 2,000 characters, and can't be blank.
 - Only registered parts count. A machine with empty slots, or with no registered originals, can be lent.
 - No original can be registered for a machine while it's on loan. A slot can be, and stays empty until the machine returns.
 - Machines' names are unique, and so are the names of one machine's slots, going by their exact spelling. Parts' and people's needn't be.
-- Machines, slots and parts can't be edited or deleted. A lost part can be moved to a shelf with a label such as "lost".
+- Apart from a part's home, machines, slots and parts can't be edited or deleted. A lost part can be moved to a shelf with a label such as "lost".
 - A swap has 1 to 500 moves, and a note of up to 2,000 characters. A name or a label has up to 200, and can't be blank.
 - An account has one token at a time, which doesn't expire, and its role never changes. Revoking a token leaves the account's proposals open.
-- A swap or a loan names people by their account's id, and only the admin can look up who that is.
+- A swap, a loan or a correction names people by their account's id, and only the admin can look up who that is.
 - `GET /healthz` says that the server is up, even if the database is down.
