@@ -241,5 +241,70 @@ pub Migrations is db.Schema {
     db_rules.on_update("slot_keeps_its_id", "slot", "new.id = old.id").ignorable(),
     db_rules.on_update("part_keeps_its_id", "part", "new.id = old.id").ignorable(),
     db_rules.on_update("swap_keeps_its_id", "swap", "new.id = old.id").ignorable(),
+
+    // A home can be corrected. An older build never changes one, and goes by whichever is stored.
+    db.step(
+      "create_correction",
+      """
+        create table correction (
+          id bigserial primary key,
+          part_id bigint not null references part,
+          old_home_slot_id bigint references slot,
+          new_home_slot_id bigint references slot,
+          reason text not null,
+          corrected_by bigint not null references account,
+          corrected_at timestamptz not null default now(),
+          constraint correction_changes_the_home
+            check (old_home_slot_id is distinct from new_home_slot_id));
+        create index correction_by_part on correction (part_id, id)
+        """,
+    ).ignorable(),
+
+    // A part names its latest correction, which pairs each change of home with one record. Matching
+    // homes alone would let an old correction be used again, or a first one be made up.
+    db.step("add_last_correction", "alter table part add last_correction_id bigint").ignorable(),
+    db_rules.on_insert("part_begins_uncorrected", "part", "new.last_correction_id is null")
+      .ignorable(),
+    db_rules.on_update(
+      "home_only_changes_by_correction",
+      "part",
+      """
+        (new.home_slot_id, new.last_correction_id)
+          is not distinct from (old.home_slot_id, old.last_correction_id)
+        or exists (
+          select 1 from correction
+          where correction.id = new.last_correction_id and correction.part_id = new.id
+            and (old.last_correction_id is null or correction.id > old.last_correction_id)
+            and correction.old_home_slot_id is not distinct from old.home_slot_id
+            and correction.new_home_slot_id is not distinct from new.home_slot_id)
+        """,
+    ).ignorable(),
+    db_rules.on_insert(
+      "correction_has_been_made",
+      "correction",
+      "exists (select 1 from part where id = new.part_id and last_correction_id = new.id)",
+    ).ignorable(),
+    db_rules.on_insert(
+      "correction_leaves_loans_alone",
+      "correction",
+      """
+        not exists (
+          select 1 from slot join loan on loan.machine_id = slot.machine_id
+          where slot.id = new.old_home_slot_id and loan.returned_at is null
+        ) and not exists (
+          select 1 from slot join loan on loan.machine_id = slot.machine_id
+          where slot.id = new.new_home_slot_id and loan.returned_at is null)
+        """,
+    ).ignorable(),
+    db_rules.on_insert(
+      "correction_is_made_by_a_curator",
+      "correction",
+      "exists (select 1 from account where id = new.corrected_by and role in ('curator', 'admin'))",
+    ).ignorable(),
+    db_rules.on_update("correction_is_final", "correction", "false").ignorable(),
+    db_rules.on_delete("correction_is_never_forgotten", "correction", "false").ignorable(),
+
+    // This comes last, so that homes are guarded at every point of the upgrade.
+    db_rules.drop("part_keeps_its_home").ignorable(),
   ]
 }

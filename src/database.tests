@@ -46,10 +46,12 @@ test "a part is in one place, which it fits and has to itself" {
   })
 }
 
-test "a part's home is never changed or forgotten" {
+test "a part's home is never forgotten, or changed without a correction" {
+  rule = "home_only_changes_by_correction"
   museum.with_rows([collection], () => {
-    expect_refused("part_keeps_its_home", ["update part set home_slot_id = 4 where id = 1"])
-    expect_refused("part_keeps_its_home", ["update part set home_slot_id = null where id = 1"])
+    expect_refused(rule, ["update part set home_slot_id = 4 where id = 1"])
+    expect_refused(rule, ["update part set home_slot_id = null where id = 1"])
+    expect_refused(rule, ["update part set home_slot_id = 4 where id = 3"])
     expect_refused("part_is_never_forgotten", ["delete from part where id = 1"])
     expect_refused("slot_stays_in_its_machine", ["update slot set machine_id = 2 where id = 2"])
   })
@@ -208,6 +210,110 @@ test "a lent machine doesn't lose a part along with its slot" {
   })
 }
 
+// Correction 1 gives the loom's first valve a home in the press, and correction 2 undoes that.
+const record_first: Sql = """
+  insert into correction (id, part_id, old_home_slot_id, new_home_slot_id, reason, corrected_by)
+  values (1, 1, 1, 4, 'A slip', 1)
+  """
+const make_first: Sql = "update part set home_slot_id = 4, last_correction_id = 1 where id = 1"
+const record_second: Sql = """
+  insert into correction (id, part_id, old_home_slot_id, new_home_slot_id, reason, corrected_by)
+  values (2, 1, 4, 1, 'No slip', 1)
+  """
+const make_second: Sql = "update part set home_slot_id = 1, last_correction_id = 2 where id = 1"
+
+test "a change of home needs a correction of that part, between those very homes" {
+  rule = "home_only_changes_by_correction"
+  museum.with_rows([collection], () => {
+    expect_refused(rule, [make_first])
+    expect_refused(rule, [
+      "update part set home_slot_id = null, last_correction_id = 1 where id = 1",
+      record_first,
+    ])
+    expect_refused(rule, [
+      make_first,
+      """
+        insert into correction (id, part_id, new_home_slot_id, reason, corrected_by)
+        values (1, 1, 4, 'It was never a spare', 1)
+        """,
+    ])
+
+    // Two spares, and one correction between them.
+    expect_refused(rule, [
+      "insert into part (id, name, part_type, shelf) values (4, 'V4', 'valve', 'A')",
+      "update part set home_slot_id = 4, last_correction_id = 1 where id = 4",
+      """
+        insert into correction (id, part_id, new_home_slot_id, reason, corrected_by)
+        values (1, 3, 4, 'A slip', 1)
+        """,
+    ])
+
+    expect refusal([record_first, make_first]) is none
+  })
+}
+
+test "a correction can't be used a second time" {
+  rule = "home_only_changes_by_correction"
+  museum.with_rows([collection], () => {
+    expect refusal([record_first, make_first]) is none
+    expect refusal([record_second, make_second]) is none
+    expect_refused(rule, [make_first])
+    expect_refused(rule, ["update part set home_slot_id = 4 where id = 1"])
+    expect_refused(rule, ["update part set last_correction_id = null where id = 1"])
+  })
+}
+
+test "a correction is only recorded along with its change" {
+  museum.with_rows([collection], () => {
+    expect_refused("correction_has_been_made", [record_first])
+
+    // This one ends at the part's present home, and makes up an earlier one.
+    expect_refused("correction_has_been_made", [record_second])
+    expect_refused("home_only_changes_by_correction", [record_second, make_second])
+    expect_refused("part_begins_uncorrected", [
+      """
+        insert into part (id, name, part_type, shelf, last_correction_id)
+        values (4, 'V4', 'valve', 'A', 1)
+        """,
+    ])
+    expect_refused("correction_changes_the_home", [
+      "insert into correction (id, part_id, reason, corrected_by) values (1, 3, 'None', 1)",
+      "update part set last_correction_id = 1 where id = 3",
+    ])
+  })
+}
+
+test "a correction is never deleted or edited" {
+  museum.with_rows([collection], () => {
+    expect refusal([record_first, make_first]) is none
+    expect_refused("correction_is_never_forgotten", ["delete from correction"])
+    expect_refused("correction_is_final", ["update correction set reason = 'Another'"])
+    expect_refused("correction_is_final", ["update correction set old_home_slot_id = null"])
+  })
+}
+
+test "a slot is the home of one part, which fits it" {
+  museum.with_rows([collection], () => {
+    expect_refused("one_original_for_a_slot", ["update part set home_slot_id = 2 where id = 1"])
+    expect_refused("part_fits_its_home", ["update part set home_slot_id = 3 where id = 1"])
+  })
+}
+
+test "a lent machine neither loses an original nor gains one, even one that's in it" {
+  museum.with_rows([collection], () => {
+    if each("loses", "gains") == "loses" {
+      expect refusal([lend]) is none
+    } else {
+      expect refusal(["update part set slot_id = 4 where id = 1"]) is none
+      expect refusal([lend_press]) is none
+    }
+
+    expect_refused("correction_leaves_loans_alone", [record_first, make_first])
+    expect refusal([end_loans]) is none
+    expect refusal([record_first, make_first]) is none
+  })
+}
+
 // Nothing refers to these, so no foreign key protects them.
 const unused_rows: Sql = """
   insert into account (id, name, role) values (9, 'Vic', 'volunteer');
@@ -217,9 +323,16 @@ const unused_rows: Sql = """
   insert into loan (id, machine_id, borrower, lent_by) values (9, 2, 'Mill', 1)
   """
 
+const record_spare: Sql = """
+  insert into correction (id, part_id, old_home_slot_id, reason, corrected_by)
+  values (9, 2, 2, 'A spare', 1)
+  """
+const make_spare: Sql = "update part set home_slot_id = null, last_correction_id = 9 where id = 2"
+
 // Each table that has ids, with a statement that deletes a row and one that renumbers it.
 const ways_to_free_an_id: [(Str, Sql, Sql)] = [
   ("account", "delete from account where id = 9", "update account set id = 10 where id = 9"),
+  ("correction", "delete from correction", "update correction set id = 10"),
   ("loan", "delete from loan", "update loan set id = 10, returned_at = now()"),
   ("machine", "delete from machine where id = 9", "update machine set id = 10 where id = 9"),
   ("part", "delete from part where id = 9", "update part set id = 10 where id = 9"),
@@ -237,6 +350,7 @@ const ways_to_free_an_id: [(Str, Sql, Sql)] = [
 // Every other rule goes by ids, so a row that took over another's id would get around them.
 test "an id always names the same row" {
   museum.with_rows([collection, proposal, unused_rows], () => {
+    expect refusal([record_spare, make_spare]) is none
     tables = test_db.rows("""
       select table_name::text from information_schema.columns
       where table_schema = 'public' and column_name = 'id' and column_default like 'nextval%'
@@ -247,9 +361,13 @@ test "an id always names the same row" {
 
     (name, delete, renumber) = each(ways_to_free_an_id)
     expect_refused("{name}_is_never_forgotten", [delete])
-    expect_refused(if name == "loan" { "loan_only_ends_once" } else { "{name}_keeps_its_id" }, [
-      renumber,
-    ])
+    rule: Text = match name {
+      "correction" => "correction_is_final"
+      "loan" => "loan_only_ends_once"
+      else => "{name}_keeps_its_id"
+    }
+
+    expect_refused(rule, [renumber])
   })
 }
 
@@ -267,7 +385,7 @@ test "a loan is never deleted or edited, and ends once" {
   })
 }
 
-test "only a curator is named as deciding a swap or lending a machine" {
+test "only a curator is named as deciding a swap, lending a machine or correcting a home" {
   volunteer: Sql = "insert into account (id, name, role) values (2, 'Vic', 'volunteer')"
   rule = "swap_is_closed_by_who_may"
   museum.with_rows([collection, proposal, volunteer], () => {
@@ -280,6 +398,13 @@ test "only a curator is named as deciding a swap or lending a machine" {
 
     expect_refused("loan_is_made_by_a_curator", [
       "insert into loan (machine_id, borrower, lent_by) values (1, 'Mill', 2)",
+    ])
+    expect_refused("correction_is_made_by_a_curator", [
+      """
+        insert into correction (id, part_id, old_home_slot_id, new_home_slot_id, reason, corrected_by)
+        values (1, 1, 1, 4, 'A slip', 2)
+        """,
+      make_first,
     ])
     expect_refused("account_keeps_its_role", ["update account set role = 'curator' where id = 2"])
   })
