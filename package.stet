@@ -7,7 +7,8 @@ limits src/main.stet
 
   // One file says which rows a statement can reach. Plain SQL can reach any (stet doc POSTGRES).
   only src/access may use server/tables
-  only src/moving may use src/access.parts_for
+  only src/moving, src/corrections may use src/access.parts_for
+  only src/corrections may use src/access.corrections_for
   only src/loans may use src/access.loans_for
   nobody may use db.unchecked
 

@@ -204,6 +204,23 @@ pub fn parts_for(curator: Curator) -> sql.Writable<Parts, sql.Everyone> {
   Parts.whole().for_staff(curator.staff)
 }
 
+// ## Corrections
+// Only curators see them.
+
+pub type Corrections {}
+pub type CorrectionId = Id<Corrections>
+
+Corrections is tables.Shared { name = "correction" }
+
+pub Corrections is row_ids.Table {
+  Key = Int
+  fn column() -> row_ids.Column { Corrections.whole().ids_in("id") }
+}
+
+pub fn corrections_for(curator: Curator) -> sql.Writable<Corrections, sql.Everyone> {
+  Corrections.whole().for_staff(curator.staff)
+}
+
 // ## Loans
 // Anyone who's signed in may know that a machine is away. Only curators see who has it.
 

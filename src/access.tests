@@ -17,6 +17,10 @@ fn set_up_volunteer(name: Str) -> Customer {
   // varies a text that has `name` in it, and a slot's name can't be used twice in one machine.
   slot = new_slot(machine, "inlet of {name}")
   part = new_part(slot, :shelf("A"))
+  for home in [none, some(slot)] {
+    _ = created(museum.correct(curator, part, home, "a slip about {name}"))
+  }
+
   _ = created(curator.post("/loans", "\{\"machine_id\":{lent},\"borrower\":\"The Old Mill\"}"))
 
   for _ in 0..2 {
@@ -35,20 +39,25 @@ fn set_up_volunteer(name: Str) -> Customer {
       "POST /machines/*",
       "GET /machines/:id/missing",
       "POST /parts",
+      "/parts/:id/corrections",
       "POST /swaps/:id/approve",
       "POST /swaps/:id/reject",
     ],
     never_changes: [
       ([volunteer], "select * from part"),
+      ([volunteer], "select * from correction"),
       ([volunteer], "select * from loan"),
       ([volunteer], "select * from swap where status = 'approved'"),
     ],
-    never_sees: [([volunteer], "select borrower from loan")],
+    never_sees: [
+      ([volunteer], "select borrower from loan"),
+      ([volunteer], "select reason from correction"),
+    ],
   }
 }
 
 // This finds each route by itself, including any that's added later.
-test "no route lets a volunteer move a part, lend a machine or reach another's swap" {
+test "no route lets a volunteer move a part, correct a home, lend a machine or reach another's swap" {
   set_time_limit(5m)
   access_test.run(
     with_server,
@@ -57,7 +66,8 @@ test "no route lets a volunteer move a part, lend a machine or reach another's s
       :shared("GET /machines"),
       :shared("GET /machines/:id"),
       :shared("GET /machines/:id/slots"),
-      :shared("GET /parts/*"),
+      :shared("GET /parts"),
+      :shared("GET /parts/:id"),
       // The collection is the same for everyone, so anyone may name any part or slot.
       :shared_input("POST /swaps", "part_id"),
       :shared_input("POST /swaps", "slot"),
@@ -94,6 +104,7 @@ test "a volunteer can't tell who has borrowed a machine" {
 
     _ = hall.vic.post("/loans", "\{\"machine_id\":{hall.loom},\"borrower\":\"The Old Mill\"}")
     _ = museum.propose(hall.vic, [(hall.loom_valve, :shelf("B"))])
+    _ = museum.correct(hall.vic, hall.loom_valve, none)
   })
 }
 
@@ -114,5 +125,6 @@ test "a volunteer can't tell what another has proposed" {
 
     _ = wes.post("/swaps", shelve)
     _ = wes.post("/swaps/{id}/withdraw", "")
+    _ = museum.correct(wes, hall.loom_valve, none)
   })
 }

@@ -11,6 +11,7 @@ import server/db { Db }
 import server/http
 import ./access { Bearer, Role }
 import ./accounts
+import ./corrections
 import ./database
 import ./loans
 import ./moving
@@ -19,9 +20,9 @@ import ./swaps
 import ./parts
 import ./machines
 
-// Only two statements write to the part table. One adds a loose part, and the other saves moves,
-// which no route can do without having them judged.
-claim never uses access.parts_for except [moving.add_loose, moving.save_places]
+// Only three statements write to the part table. One adds a loose part, one corrects a home, and
+// the third saves moves, which no route can do without having them judged.
+claim never uses access.parts_for except [moving.add_loose, corrections.save, moving.save_places]
 claim never uses moving.save_places except [moving.make_moves]
 
 // A part only moves when a swap is approved, or to its first place when it's registered.
@@ -31,6 +32,7 @@ fn add_routes(edit router: http.Router<Bearer>) {
   accounts.add_routes(edit router)
   machines.add_routes(edit router)
   parts.add_routes(edit router)
+  corrections.add_routes(edit router)
   swaps.add_routes(edit router)
   originals.add_routes(edit router)
   loans.add_routes(edit router)

@@ -75,6 +75,13 @@ pub fn place_of(part: Int) -> Place {
   json.decode<Place>(admin().get("/parts/{part}").json_at("place"))
 }
 
+data CorrectionBody { home_slot_id: Int?, reason: Text }
+CorrectionBody is json.Json { writes_null = true }
+
+pub fn correct(by: TestClient, part: Int, home: Int?, reason: Str = "A slip") -> Reply {
+  by.post("/parts/{part}/corrections", json.encode(CorrectionBody { home_slot_id: home, reason }))
+}
+
 data MoveBody is json.Json { part_id: Int, to: Place }
 
 pub fn propose(by: TestClient, moves: [(Int, Place)]) -> Reply {

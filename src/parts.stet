@@ -50,7 +50,7 @@ fn list_parts(_: Member, filter: Filter, paging: Paging) -> Page<Part> {
   Page { items: page.items.map(Part.of_row), next: page.next }
 }
 
-// `home_slot_id` has to be sent, even for a spare, since it can't be added later.
+// `home_slot_id` has to be sent, even for a spare, so that an original isn't made one by mistake.
 data NewPart is Json { name: Name, part_type: Name, home_slot_id: SlotId??, place: Place }
 
 fn add_part(curator: Curator, edit tx: Tx, new: NewPart) -> Created<Part> {

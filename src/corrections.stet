@@ -1,0 +1,101 @@
+// A curator corrects a part's home, on the record. The part stays where it is.
+import error
+import json { Json }
+import sql { Row }
+import unicode
+import server/db { Tx }
+import server/http { Created }
+import server/row
+import server/verbs { Verbs }
+import ./access { AccountId, Bearer, CorrectionId, Curator, PartId, PartRow, SlotId }
+import ./layout
+import ./moving
+
+pub fn add_routes(edit router: http.Router<Bearer>) {
+  router.change("POST /parts/:id/corrections", correct_home)
+}
+
+// Here and below, a home of none makes the part a spare.
+data Correction is Row {
+  id: CorrectionId,
+  part_id: PartId,
+  old_home_slot_id: SlotId?,
+  new_home_slot_id: SlotId?,
+  reason: Text,
+  corrected_by: AccountId,
+  corrected_at: Moment,
+}
+
+Correction is Json { writes_null = true }
+
+type Reason = Text
+  where it.char_count() <= 2_000 and not unicode.trim(it).is_empty(),
+    "must have 1 to 2,000 characters, and not be blank"
+
+// `home_slot_id` has to be sent, so that leaving it out can't make an original a spare.
+data NewCorrection is Json { home_slot_id: SlotId??, reason: Reason }
+
+fn correct_home(
+  curator: Curator,
+  edit tx: Tx,
+  id: PartId,
+  new: NewCorrection,
+) -> Created<Correction> {
+  home = error.check_field("home_slot_id", new.home_slot_id, "is needed, and is null for a spare")
+  now = load_homes(edit tx, id, home)
+  now.check_change(home)
+  Created(save(curator, edit tx, now.part, home, new.reason))
+}
+
+// What a correction is judged by. Where the part sits is no part of that.
+data Homes {
+  part: PartRow,
+  slots: Map<SlotId, layout.Slot>,  // Its old home, and its new one if that exists.
+  is_new_home_taken: Bool,
+}
+
+// Fails with 404 if there's no such part.
+fn load_homes(edit tx: Tx, id: PartId, new_home: SlotId?) -> Homes {
+  part = error.found(tx.find<PartRow>(access.parts(), id))
+  slots = moving.load_slots(edit tx, [part.home_slot_id, new_home].filter_map(home => home))
+  original = tx.one<PartId>("select id from {access.parts()} where home_slot_id = {new_home}")
+  Homes { part, slots, is_new_home_taken: original is not none }
+}
+
+// Fails with the first refusal that applies. Callers rely on their order.
+fn Homes.check_change(self, new_home: SlotId?) {
+  if new_home is some(id) {
+    slot = @slots.get(id) else fail moving.refusal(:unknown_slot(id))
+    if slot.part_type != @part.part_type { fail moving.refusal(:wrong_type(id)) }
+  }
+
+  if new_home == @part.home_slot_id {
+    fail error.conflict("that wouldn't change the part's home", code: "same_home")
+  }
+
+  if (@lent_slot(@part.home_slot_id) else @lent_slot(new_home)) is some(id) {
+    fail moving.refusal(:on_loan(id))
+  }
+
+  if @is_new_home_taken {
+    fail error.conflict("that slot has an original part already", code: "home_taken")
+  }
+}
+
+fn Homes.lent_slot(self, home: SlotId?) -> SlotId? {
+  if (try @slots.get(try home)).is_on_loan { home } else { none }
+}
+
+// The database refuses either of these statements without the other.
+fn save(curator: Curator, edit tx: Tx, part: PartRow, home: SlotId?, reason: Str) -> Correction {
+  correction = row.required(tx.execute_one<Correction>("""
+    insert into {access.corrections_for(curator)}
+      (part_id, old_home_slot_id, new_home_slot_id, reason, corrected_by)
+    values ({part.id}, {part.home_slot_id}, {home}, {reason}, {curator.id}) returning *
+    """))
+  tx.execute("""
+    update {access.parts_for(curator)}
+    set home_slot_id = {home}, last_correction_id = {correction.id} where id = {part.id}
+    """)
+  correction
+}

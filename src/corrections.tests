@@ -1,0 +1,120 @@
+import json
+import server/scenarios { Reply, TestClient }
+import server/test_db
+import ./museum {
+  admin, correct, created, in_slot, is_refusal, new_machine, new_part, new_person, new_slot,
+  place_of, with_hall, with_server,
+}
+
+with scenarios
+
+fn missing(machine: Int) -> Reply { admin().get("/machines/{machine}/missing") }
+
+fn lend(by: TestClient, machine: Int) -> Reply {
+  by.post("/loans", json.object().put("machine_id", machine).put("borrower", "Mill").finish())
+}
+
+fn corrections_saved() -> Int { test_db.rows("select id from correction").size }
+
+test "a wrong home is corrected, and the machines then go by the true one" {
+  with_server(() => {
+    (cora, vic) = (new_person("cora", "curator"), new_person("vic", "volunteer"))
+    (loom, press) = (new_machine("Loom"), new_machine("Press"))
+    (l1, l2, l3) = (new_slot(loom, "L1"), new_slot(loom, "L2"), new_slot(loom, "L3", "belt"))
+    p1 = new_slot(press, "P1")
+    (a, s) = (new_part(p1, in_slot(l1)), new_part(none, in_slot(l2)))
+
+    // The loom's valve was registered as the press's.
+    expect missing(press).int_at("items.0.id") == a
+    expect is_refusal(lend(cora, press), 409, "parts_missing")
+    first = correct(cora, a, l1, "Typed the wrong slot")
+    expect first.status() == 201 and first.int_at("part_id") == a
+    expect first.int_at("old_home_slot_id") == p1 and first.int_at("new_home_slot_id") == l1
+    expect first.text_at("reason") == "Typed the wrong slot"
+    expect first.int_at("corrected_by") == cora.get("/me").int_at("id")
+    expect first.text_at("corrected_at").starts_with("2027-03-01T09:")
+    expect place_of(a) == in_slot(l1) and vic.get("/parts/{a}").int_at("home_slot_id") == l1
+    expect cora.get("/machines/{loom}/slots").int_at("items.0.original_part_id") == a
+    expect cora.get("/machines/{press}/slots").json_at("items.0.original_part_id") == "null"
+    expect missing(loom).int_at("items.size") == 0 and missing(press).int_at("items.size") == 0
+    b = new_part(p1, in_slot(p1))
+
+    // A refusal changes nothing.
+    expect is_refusal(correct(cora, a, l3), 422, "wrong_type")
+    expect is_refusal(correct(cora, a, 99), 422, "unknown_slot")
+    expect is_refusal(correct(cora, a, l1), 409, "same_home")
+    expect is_refusal(correct(cora, a, p1), 409, "home_taken")
+    expect is_refusal(correct(cora, s, none), 409, "same_home")
+    expect correct(cora, a, l2, "   ").status() == 400
+    expect cora.post("/parts/{a}/corrections", `{"reason":"A slip"}`).status() == 400
+    expect correct(vic, a, l2).status() == 403
+    expect corrections_saved() == 1
+
+    // A lent machine neither loses an original nor gains one.
+    loan = created(lend(cora, press))
+    expect is_refusal(correct(cora, b, none), 409, "on_loan")
+    expect is_refusal(correct(cora, b, l2), 409, "on_loan")
+    expect is_refusal(correct(cora, s, p1), 409, "on_loan")
+    expect cora.post("/loans/{loan}/return", "").status() == 200
+
+    // An original becomes a spare, and a spare takes its home.
+    expect correct(cora, b, none).status() == 201 and correct(cora, s, p1).status() == 201
+    expect place_of(b) == in_slot(p1) and place_of(s) == in_slot(l2)
+    lacks = missing(press)
+    expect lacks.int_at("items.size") == 1 and lacks.int_at("items.0.id") == s
+    expect lacks.int_at("items.0.found_in.machine_id") == loom
+    expect lacks.text_at("items.0.found_in.slot_name") == "L2"
+    expect is_refusal(lend(cora, press), 409, "parts_missing")
+
+    // It doesn't matter that the part sits in a lent machine.
+    expect lend(cora, loom).status() == 201
+    expect is_refusal(correct(cora, s, l2), 409, "on_loan")
+    expect correct(cora, s, none).status() == 201
+    expect place_of(s) == in_slot(l2) and missing(press).int_at("items.size") == 0
+  })
+}
+
+test "a correction gets the first refusal that applies" {
+  with_hall(hall => {
+    drive = new_slot(hall.loom, "drive", "belt")
+    _ = new_part(drive, in_slot(drive), "belt")
+    _ = created(hall.lend(hall.loom))
+
+    expect correct(hall.cora, 99, 99, "").status() == 400
+    expect hall.cora.post("/parts/99/corrections", `{"reason":"A slip"}`).status() == 400
+    expect correct(hall.cora, 99, 99).status() == 404
+    expect is_refusal(correct(hall.cora, hall.loom_valve, 99), 422, "unknown_slot")
+    expect is_refusal(correct(hall.cora, hall.loom_valve, drive), 422, "wrong_type")
+    expect is_refusal(correct(hall.cora, hall.loom_valve, hall.loom_slot), 409, "same_home")
+    expect is_refusal(correct(hall.cora, hall.loom_valve, hall.press_slot), 409, "on_loan")
+    expect corrections_saved() == 0
+  })
+}
+
+test "a reason can't be left out, blank, too long or hold a NUL" {
+  with_hall(hall => {
+    path = "/parts/{hall.loom_valve}/corrections"
+    expect hall.cora.post(path, `{"home_slot_id":null}`).status() == 400
+    for reason in ["", " \t\n", "\u{a0}\u{3000}", "a".repeat(2_001), "a\0b"] {
+      expect correct(hall.cora, hall.loom_valve, none, reason).status() == 400
+    }
+
+    longest = "🔧".repeat(2_000)
+    expect correct(hall.cora, hall.loom_valve, none, longest).text_at("reason") == longest
+  })
+}
+
+test "a correction changes no swap or loan, and an open proposal can still be approved" {
+  with_hall(hall => {
+    loan = created(hall.lend(hall.loom))
+    expect hall.cora.post("/loans/{loan}/return", "").status() == 200
+    (done, open) = (hall.propose(hall.exchange()), hall.propose([(hall.loom_valve, :shelf("B"))]))
+    expect hall.approve(done).status() == 200
+
+    paths = ["/loans", "/swaps/{done}", "/swaps/{open}"]
+    before = paths.map(path => hall.cora.get(path).body)
+    _ = created(correct(hall.cora, hall.loom_valve, new_slot(hall.press, "bypass")))
+    expect paths.map(path => hall.cora.get(path).body) == before
+    expect hall.approve(open).status() == 200
+  })
+}
