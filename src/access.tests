@@ -128,3 +128,20 @@ test "a volunteer can't tell what another has proposed" {
     _ = museum.correct(wes, hall.loom_valve, none)
   })
 }
+
+test "a volunteer can't tell why a home was corrected" {
+  set_time_limit(5m)
+  two_worlds.run(with_server, worlds => {
+    hall = museum.new_hall()
+    _ = worlds.secretly_either(
+      owner: hall.cora,
+      outsiders: [hall.vic, anonymous()],
+      () => museum.correct(hall.cora, hall.loom_valve, none, "Typed the wrong slot"),
+      () => museum.correct(hall.cora, hall.loom_valve, none, "It's a replica"),
+    )
+
+    _ = hall.vic.get("/parts/{hall.loom_valve}/corrections")
+    _ = museum.correct(hall.vic, hall.loom_valve, hall.loom_slot)
+    _ = museum.propose(hall.vic, [(hall.loom_valve, :shelf("B"))])
+  })
+}

@@ -3,15 +3,17 @@ import error
 import json { Json }
 import sql { Row }
 import unicode
-import server/db { Tx }
+import server/db { Page, Tx }
 import server/http { Created }
 import server/row
 import server/verbs { Verbs }
 import ./access { AccountId, Bearer, CorrectionId, Curator, PartId, PartRow, SlotId }
+import ./fields { Paging }
 import ./layout
 import ./moving
 
 pub fn add_routes(edit router: http.Router<Bearer>) {
+  router.query("GET /parts/:id/corrections", list_corrections)
   router.change("POST /parts/:id/corrections", correct_home)
 }
 
@@ -27,6 +29,13 @@ data Correction is Row {
 }
 
 Correction is Json { writes_null = true }
+
+// The database only accepts a part's corrections in the order of their ids.
+fn list_corrections(curator: Curator, edit tx: Tx, id: PartId, paging: Paging) -> Page<Correction> {
+  part = error.found(tx.find<PartRow>(access.parts(), id))
+  rows = access.corrections_for(curator).read_only().where("part_id = {part.id}")
+  tx.page<Correction>(rows, "id", paging.page())
+}
 
 type Reason = Text
   where it.char_count() <= 2_000 and not unicode.trim(it).is_empty(),

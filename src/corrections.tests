@@ -1,5 +1,5 @@
 import json
-import server/scenarios { Reply, TestClient }
+import server/scenarios { Reply, TestClient, kill, start }
 import server/test_db
 import ./museum {
   admin, correct, created, in_slot, is_refusal, new_machine, new_part, new_person, new_slot,
@@ -48,7 +48,10 @@ test "a wrong home is corrected, and the machines then go by the true one" {
     expect correct(cora, a, l2, "   ").status() == 400
     expect cora.post("/parts/{a}/corrections", `{"reason":"A slip"}`).status() == 400
     expect correct(vic, a, l2).status() == 403
-    expect corrections_saved() == 1
+    expect vic.get("/parts/{a}/corrections").status() == 403
+    expect cora.get("/parts/{a}/corrections").json_at("items") == "[{first.body}]"
+    expect cora.get("/parts/{s}/corrections").json_at("items") == "[]"
+    expect cora.get("/parts/99/corrections").status() == 404
 
     // A lent machine neither loses an original nor gains one.
     loan = created(lend(cora, press))
@@ -71,6 +74,26 @@ test "a wrong home is corrected, and the machines then go by the true one" {
     expect is_refusal(correct(cora, s, l2), 409, "on_loan")
     expect correct(cora, s, none).status() == 201
     expect place_of(s) == in_slot(l2) and missing(press).int_at("items.size") == 0
+
+    // A repeat is recorded once, and the record outlasts a restart.
+    keyed = cora.with_header("idempotency-key", "k")
+    (once, again) = (correct(keyed, b, p1), correct(keyed, b, p1))
+    expect once.status() == 201 and again.status() == 201 and once.body == again.body
+    kill()
+    start([])
+
+    path = "/parts/{b}/corrections"
+    all = cora.get(path)
+    expect all.int_at("items.size") == 2 and all.json_at("items.1") == once.body
+    expect all.int_at("items.0.old_home_slot_id") == p1
+    expect all.json_at("items.0.new_home_slot_id") == "null"
+    expect all.json_at("items.1.old_home_slot_id") == "null"
+    expect all.int_at("items.1.new_home_slot_id") == p1
+
+    page = cora.get("{path}?limit=1")
+    expect page.json_at("items") == "[{all.json_at("items.0")}]"
+    rest = cora.get("{path}?limit=1&after={page.text_at("next")}")
+    expect rest.json_at("items") == "[{once.body}]" and not rest.contains(`"next"`)
   })
 }
 
