@@ -1,9 +1,10 @@
 import json
+import tasks
 import server/scenarios { Reply, TestClient, kill, start }
 import server/test_db
 import ./museum {
   admin, correct, created, in_slot, is_refusal, new_machine, new_part, new_person, new_slot,
-  place_of, with_hall, with_server,
+  place_of, register, with_hall, with_server,
 }
 
 with scenarios
@@ -139,5 +140,99 @@ test "a correction changes no swap or loan, and an open proposal can still be ap
     _ = created(correct(hall.cora, hall.loom_valve, new_slot(hall.press, "bypass")))
     expect paths.map(path => hall.cora.get(path).body) == before
     expect hall.approve(open).status() == 200
+  })
+}
+
+test "when a loan races a correction that gives the machine a loose original, only one happens" {
+  with_hall(hall => {
+    lathe = new_machine("Lathe")
+    slot = new_slot(lathe, "inlet")
+    (loan, correction) = simulate(
+      only: [],
+      () => tasks.all(() => hall.lend(lathe), () => correct(hall.cora, hall.spare, slot)),
+    )
+
+    if loan.status() == 201 {
+      expect is_refusal(correction, 409, "on_loan") and corrections_saved() == 0
+    } else {
+      expect is_refusal(loan, 409, "parts_missing") and correction.status() == 201
+    }
+  })
+}
+
+// The loom can be lent either way, so if both succeed, the correction has to have come first.
+test "when a loan races a correction that takes an original, the lent machine doesn't lose it" {
+  with_hall(hall => {
+    path = "/machines/{hall.loom}/slots"
+    (as_lent, correction) = simulate(
+      only: [],
+      () => tasks.all(
+        () => {
+          _ = created(hall.lend(hall.loom))
+          hall.cora.get(path).body
+        },
+        () => correct(hall.cora, hall.loom_valve, none),
+      ),
+    )
+
+    expect correction.status() == 201 or is_refusal(correction, 409, "on_loan")
+    expect hall.cora.get(path).body == as_lent
+  })
+}
+
+test "when a correction races another, or a registration, for one home, only one gets it" {
+  with_hall(hall => {
+    (bypass, rival) = (new_slot(hall.loom, "bypass"), each("correction", "registration"))
+    (first, second) = simulate(
+      only: [],
+      () => tasks.all(
+        () => correct(hall.cora, hall.spare, bypass),
+        () => if rival == "correction" {
+          correct(hall.cora, hall.press_valve, bypass)
+        } else {
+          register(bypass, :shelf("B"))
+        },
+      ),
+    )
+
+    expect first.status() == 201 or second.status() == 201
+    expect is_refusal(first, 409, "home_taken") or is_refusal(second, 409, "home_taken")
+  })
+}
+
+test "when a part is corrected twice at once, the later correction starts where the first ended" {
+  with_hall(hall => {
+    homes = [new_slot(hall.loom, "bypass"), new_slot(hall.press, "bypass")]
+    replies = simulate(
+      only: [],
+      () => tasks.map_index(2, at => correct(hall.cora, hall.loom_valve, homes[at])),
+    )
+    expect replies.all(reply => reply.status() == 201)
+
+    list = hall.cora.get("/parts/{hall.loom_valve}/corrections")
+    home = hall.cora.get("/parts/{hall.loom_valve}").int_at("home_slot_id")
+    expect list.int_at("items.size") == 2
+    expect list.int_at("items.0.old_home_slot_id") == hall.loom_slot
+    expect list.int_at("items.1.old_home_slot_id") == list.int_at("items.0.new_home_slot_id")
+    expect list.int_at("items.1.new_home_slot_id") == home
+  })
+}
+
+test "whatever fails, a home changes along with its record, and a retry records it once" {
+  set_time_limit(5m)
+  with_hall(hall => {
+    cora = hall.cora.with_header("idempotency-key", "k")
+    reply = simulate(() => correct(cora, hall.loom_valve, none))
+
+    // One statement reads both, since the request may still be at work.
+    state =
+      test_db.rows("select home_slot_id, (select count(*) from correction) from part where id = 2")
+    if state != [[none, some("1")]] {
+      expect state == [[some("1"), some("0")]] and reply.end is not :status(201)
+    }
+
+    id = created(correct(cora, hall.loom_valve, none))
+    expect test_db.rows("select id from correction") == [[some("{id}")]]
+    expect cora.get("/parts/{hall.loom_valve}").json_at("home_slot_id") == "null"
   })
 }
