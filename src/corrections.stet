@@ -11,6 +11,7 @@ import ./access { AccountId, Bearer, CorrectionId, Curator, PartId, PartRow, Slo
 import ./fields { Paging }
 import ./layout
 import ./moving
+import ./parts
 
 pub fn add_routes(edit router: http.Router<Bearer>) {
   router.query("GET /parts/:id/corrections", list_corrections)
@@ -86,9 +87,7 @@ fn Homes.check_change(self, new_home: SlotId?) {
     fail moving.refusal(:on_loan(id))
   }
 
-  if @is_new_home_taken {
-    fail error.conflict("that slot has an original part already", code: "home_taken")
-  }
+  if @is_new_home_taken { fail parts.home_taken() }
 }
 
 fn Homes.lent_slot(self, home: SlotId?) -> SlotId? {
@@ -102,9 +101,15 @@ fn save(curator: Curator, edit tx: Tx, part: PartRow, home: SlotId?, reason: Str
       (part_id, old_home_slot_id, new_home_slot_id, reason, corrected_by)
     values ({part.id}, {part.home_slot_id}, {home}, {reason}, {curator.id}) returning *
     """))
-  tx.execute("""
+
+  // If a registration has just taken the home, Postgres may report a duplicate, and not a conflict
+  // that would have this transaction run again.
+  _ = tx.execute_and_count("""
     update {access.parts_for(curator)}
     set home_slot_id = {home}, last_correction_id = {correction.id} where id = {part.id}
-    """)
+    """) catch error.Error { cause: :duplicate(..), .. } {
+    fail parts.home_taken()
+  }
+
   correction
 }

@@ -1,6 +1,6 @@
 import json
 import tasks
-import server/scenarios { Reply, TestClient, kill, start }
+import server/scenarios { Reply, TestClient, kill, start, wait }
 import server/test_db
 import ./museum {
   admin, correct, created, in_slot, is_refusal, new_machine, new_part, new_person, new_slot,
@@ -197,6 +197,44 @@ test "when a correction races another, or a registration, for one home, only one
 
     expect first.status() == 201 or second.status() == 201
     expect is_refusal(first, 409, "home_taken") or is_refusal(second, 409, "home_taken")
+  })
+}
+
+// In a small table Postgres reads every row, and so notices more conflicts than it will in use.
+const large_collection: Sql = """
+  insert into machine (name) values ('Organ');
+  insert into slot (machine_id, name, part_type) select 1, n, 'valve' from generate_series(1, 3000) n;
+  insert into part (name, part_type, home_slot_id, slot_id) select name, 'valve', id, id from slot;
+  analyze machine, slot, part
+  """
+
+// A correction that's sent meanwhile is judged, and then waits to be saved.
+fn hold_up_corrections(time: Duration) {
+  with db.Pool = db.new_pool(), db.Db = test_db.of_scene() {
+    db.transaction_no_retry(tx => {
+      _ = tx.execute_and_count(db.unchecked("lock table correction in share mode"))
+      wait(time)
+    })
+  }
+}
+
+test "a correction gets home_taken if a part is registered there after it was judged" {
+  museum.with_rows([large_collection], () => {
+    slot = new_slot(new_machine("Lathe"), "inlet")
+    (_, correction, registration) = tasks.all(
+      () => hold_up_corrections(1500ms),
+      () => {
+        wait(500ms)
+        correct(admin(), 1, slot)
+      },
+      () => {
+        wait(1s)
+        register(slot, :shelf("B"))
+      },
+    )
+
+    expect registration.status() == 201 and is_refusal(correction, 409, "home_taken")
+    expect corrections_saved() == 0
   })
 }
 

@@ -65,8 +65,7 @@ fn add_part(curator: Curator, edit tx: Tx, new: NewPart) -> Created<Part> {
   if home is some(slot_id) { check_home(edit tx, slot_id, new.part_type) }
 
   // The part arrives loose, and is then put in its place under the same rules as any other move.
-  id = moving.add_loose(curator, edit tx, new.name, new.part_type, home)
-    else fail error.conflict("that slot has an original part already", code: "home_taken")
+  id = moving.add_loose(curator, edit tx, new.name, new.part_type, home) else fail home_taken()
   moving.make_moves(curator, edit tx, Map.of_pairs([(id, new.place)]))
   Created(find(edit tx, id))
 }
@@ -78,4 +77,8 @@ fn check_home(edit tx: Tx, id: SlotId, part_type: Str) {
 
   // A lent machine can't gain an original, since it wouldn't have that one in it.
   if home.is_on_loan { fail moving.refusal(:on_loan(id)) }
+}
+
+pub fn home_taken() -> error.Error {
+  error.conflict("that slot has an original part already", code: "home_taken")
 }
