@@ -20,7 +20,7 @@ table Slot    | id: Int | machine: Machine | takes: Str {
   press_right | 5       | :press           | "valve"
 }
 
-table Part    | id: Int | kind: Str | home: Slot? {
+table Part    | id: Int | kind: Str | first_home: Slot? {
   loom_valve  | 1       | "valve"   | :loom_left
   loom_belt   | 2       | "belt"    | :loom_drive
   press_valve | 3       | "valve"   | :press_left
@@ -41,17 +41,28 @@ type Action =
   | send_home(Machine)
   | lend(Machine)
   | bring_back(Machine)
+  | correct(Part, Slot?)
 
 type Actions = List<Action> where it.size <= 14
 
 type Model {
-  places: List<Slot?> = Part.all.map(part => part.home),
+  places: List<Slot?> = Part.all.map(part => part.first_home),
+  homes: List<List<Slot?>> = Part.all.map(part => [part.first_home]),  // All that each has had.
   loans: Map<Machine, Int> = Map(),
   waiting: List<(Int, List<Move>)> = [],
 }
 
+fn Model.home(self, part: Part) -> Slot? {
+  homes = @homes[Int(part)]
+  homes[homes.size - 1]
+}
+
+fn Model.originals(self, machine: Machine) -> List<Part> {
+  Part.all.filter(part => @home(part)?.machine == machine)
+}
+
 fn Model.missing(self, machine: Machine) -> List<Part> {
-  Part.all.filter(part => part.home?.machine == machine and @places[Int(part)]?.machine != machine)
+  @originals(machine).filter(part => @places[Int(part)]?.machine != machine)
 }
 
 fn holders(places: [Slot?], slot: Slot) -> List<Part> {
@@ -125,6 +136,37 @@ fn Model.swap_now(edit self, moves: [Move]) {
   if propose(moves) is some(id) { @approve(id, moves) }
 }
 
+// Returns the status and the code of the first refusal that applies.
+fn Model.refusal_to_correct(self, part: Part, home: Slot?) -> (Int, Text)? {
+  if home is some(slot) and slot.takes != part.kind { return (422, "wrong_type") }
+  if home == @home(part) { return (409, "same_home") }
+  for lent, _ in @loans {
+    if @home(part)?.machine == lent or home?.machine == lent { return (409, "on_loan") }
+  }
+
+  if home is not none and Part.all.any(other => @home(other) == home) { return (409, "home_taken") }
+  none
+}
+
+fn id_json(slot: Slot?) -> Text { slot.map(known => "{known.id}") else "null" }
+
+fn Model.correct(edit self, part: Part, home: Slot?) {
+  reply = museum.correct(admin(), part.id, home?.id)
+  if @refusal_to_correct(part, home) is some((status, code)) {
+    expect museum.is_refusal(reply, status, code)
+  } else {
+    expect reply.status() == 201
+    @homes[Int(part)].push(home)
+  }
+
+  (record, homes) = (admin().get("/parts/{part.id}/corrections"), @homes[Int(part)])
+  expect record.int_at("items.size") == homes.size - 1
+  for at in 0..homes.size - 1 {
+    expect record.json_at("items.{at}.old_home_slot_id") == id_json(homes[at])
+    expect record.json_at("items.{at}.new_home_slot_id") == id_json(homes[at + 1])
+  }
+}
+
 fn Model.take_action(edit self, action: Action) {
   match action {
     :propose(moves) => if propose(moves.list()) is some(id) { @waiting.push((id, moves.list())) }
@@ -134,9 +176,10 @@ fn Model.take_action(edit self, action: Action) {
     }
     :swap_now(moves) => @swap_now(moves.list())
     :exchange(a, b) => @swap_now([(a, @places[Int(b)]), (b, @places[Int(a)])])
-    :send_home(machine) => @swap_now(
-      Part.all.filter(part => part.home?.machine == machine).map(part => (part, part.home))
-    )
+    :send_home(machine) => if not @originals(machine).is_empty() {
+      @swap_now(@originals(machine).map(part => (part, @home(part))))
+    }
+    :correct(part, home) => @correct(part, home)
     :lend(machine) => {
       body = json.object().put("machine_id", machine.id).put("borrower", "Mill").finish()
       reply = admin().post("/loans", body)
@@ -154,6 +197,7 @@ fn Model.compare_with_server(self) {
   parts = admin().get("/parts")
   for at, place in @places {
     expect parts.json_at("items.{at}.place") == place_json(place)
+    expect parts.json_at("items.{at}.home_slot_id") == id_json(@home(Part.all[at]))
   }
 
   for machine in Machine.all {
@@ -181,7 +225,7 @@ fn register_collection() {
   }
 
   for part in Part.all {
-    home = part.home?.id
+    home = part.first_home?.id
     expect museum.new_part(home, home.map(in_slot) else :shelf("A"), part.kind) == part.id
   }
 }
@@ -230,5 +274,17 @@ test "the server agrees with the model through a long day" {
   set_time_limit(5m)
   var rng = random.new(1851), actions = List<Action>()
   for _ in 0..300 { actions.push(random_action(edit rng)) }
+  play(actions)
+}
+
+test "the server agrees with the model through a long day with corrections" {
+  set_time_limit(5m)
+  var rng = random.new(1862), actions = List<Action>()
+  for _ in 0..150 {
+    actions.push(random_action(edit rng))
+    (part, home) = random_move(edit rng)
+    actions.push(:correct(part, home))
+  }
+
   play(actions)
 }
