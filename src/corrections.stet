@@ -51,6 +51,24 @@ fn correct_home(
   id: PartId,
   new: NewCorrection,
 ) -> Created<Correction> {
+  // It saves just what the curator sent, once, and only if the homes that it loaded for that allow
+  // it.
+  claim before save(_, _, part, saved, _) {
+    last load_homes(_, loaded, judged) returned homes
+      and loaded == id
+      and judged == saved
+      and identical(homes.part, part)
+      and homes.allow(saved)
+  }
+
+  claim before save(_, _, _, saved, reason) {
+    new.home_slot_id == some(saved) and reason == new.reason and not save called
+  }
+
+  // It doesn't succeed without saving, and never turns away a correction that's allowed.
+  claim if succeeds { save returned _ }
+  claim after load_homes(_, _, judged) returned homes { not homes.allow(judged) or save called }
+
   home = error.check_field("home_slot_id", new.home_slot_id, "is needed, and is null for a spare")
   now = load_homes(edit tx, id, home)
   now.check_change(home)
@@ -72,8 +90,25 @@ fn load_homes(edit tx: Tx, id: PartId, new_home: SlotId?) -> Homes {
   Homes { part, slots, is_new_home_taken: original is not none }
 }
 
+// The home changes, to none or to a free slot that the part fits, and neither home is lent.
+spec fn Homes.allow(self, new_home: SlotId?) -> Bool {
+  new_home != @part.home_slot_id
+    and not @is_new_home_taken
+    and (if new_home is some(id) { @slots.get(id)?.part_type == @part.part_type })
+    and every id, slot in @slots {
+      if slot.is_on_loan { @part.home_slot_id != id and new_home != id }
+    }
+}
+
 // Fails with the first refusal that applies. Callers rely on their order.
 fn Homes.check_change(self, new_home: SlotId?) {
+  claim succeeds == @allow(new_home)
+
+  // No slot of a lent machine gains an original or loses one.
+  claim every id, slot in @slots {
+    if succeeds and slot.is_on_loan { (@part.home_slot_id == id) == (new_home == id) }
+  }
+
   if new_home is some(id) {
     slot = @slots.get(id) else fail moving.refusal(:unknown_slot(id))
     if slot.part_type != @part.part_type { fail moving.refusal(:wrong_type(id)) }

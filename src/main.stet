@@ -28,6 +28,9 @@ claim never uses moving.save_places except [moving.make_moves]
 // A part only moves when a swap is approved, or to its first place when it's registered.
 claim never uses moving.make_moves except [swaps.approve, parts.add_part]
 
+// A correction is only saved by the route that judges it.
+claim never uses corrections.save except [corrections.correct_home]
+
 fn add_routes(edit router: http.Router<Bearer>) {
   accounts.add_routes(edit router)
   machines.add_routes(edit router)
