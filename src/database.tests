@@ -314,6 +314,23 @@ test "a lent machine neither loses an original nor gains one, even one that's in
   })
 }
 
+const migrations_before_corrections = 35
+
+test "a database from before corrections opens, and its homes can be corrected" {
+  museum.with_old_rows(migrations_before_corrections, [collection, proposal, lend], () => {
+    admin = museum.admin()
+    expect admin.get("/parts/1/corrections").json_at("items") == "[]"
+    expect museum.is_refusal(museum.correct(admin, 1, 4), 409, "on_loan")
+    expect admin.post("/loans/1/return", "").status() == 200
+
+    expect museum.correct(admin, 1, 4).int_at("old_home_slot_id") == 1
+    expect_refused("home_only_changes_by_correction", [
+      "update part set home_slot_id = 1 where id = 1",
+    ])
+    expect admin.post("/swaps/1/approve", "").status() == 200
+  })
+}
+
 // Nothing refers to these, so no foreign key protects them.
 const unused_rows: Sql = """
   insert into account (id, name, role) values (9, 'Vic', 'volunteer');

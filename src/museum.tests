@@ -15,9 +15,14 @@ const admin_token: Str = "the admin's token for tests"
 pub fn with_server(scene: fn()) { with_rows([], scene) }
 
 pub fn with_rows(inserts: [Sql], scene: fn()) {
+  with_old_rows(database.Migrations.steps.size, inserts, scene)
+}
+
+// Adds the rows after only so many migrations. The server runs the rest as it starts.
+pub fn with_old_rows(migrations: Int, inserts: [Sql], scene: fn()) {
   test_db.run(
     main.main,
-    database.Migrations.steps,
+    database.Migrations.steps[..migrations],
     settings: ["ADMIN_TOKEN={admin_token}"],
     inserts: inserts,
     scene,
