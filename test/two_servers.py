@@ -1,6 +1,6 @@
 #!/usr/bin/env python3
-"""Runs two copies of the built server on one database. Sends the largest swap that's allowed, and
-then has curators on both copies fight over the same parts and loans."""
+"""Runs two copies of the built server on one database. Sends the largest swap and the longest
+reason that are allowed, and has curators on both copies fight over the same parts, homes and loans."""
 import json
 import os
 import random
@@ -80,6 +80,38 @@ def lend(machine, port=PORTS[0]):
     return call("POST", "/loans", {"machine_id": machine, "borrower": "The Old Mill"}, port)
 
 
+def correct(part, home, reason="A slip", port=PORTS[0]):
+    body = {"home_slot_id": home, "reason": reason}
+    return call("POST", f"/parts/{part}/corrections", body, port)
+
+
+def longest_record():
+    """One part has more than a page of corrections, each with the longest reason."""
+    _, [slot], [part] = new_machine("Clock", 1)
+    reason = "\U0001F527" * 2000
+    assert correct(part, None, reason + "!")[0] == 400
+    made = [correct(part, home, reason)[1] for home in [None, slot] * 101]
+    assert all(correction["reason"] == reason for correction in made)
+    assert listed(f"/parts/{part}/corrections") == made
+
+
+def loans_race_corrections():
+    """One copy lends a machine while the other gives it an original that's on a shelf."""
+    valve = {"name": "valve", "part_type": "valve"}
+    with ThreadPoolExecutor(2) as pool:
+        for n in range(60):
+            lathe = ok("POST", "/machines", {"name": f"Lathe {n}"})["id"]
+            slot = ok("POST", f"/machines/{lathe}/slots", valve)["id"]
+            spare = ok("POST", "/parts", {**valve, "home_slot_id": None, "place": {"shelf": "A"}})
+            loan = pool.submit(lend, lathe, PORTS[1])
+            correction = pool.submit(correct, spare["id"], slot)
+            ends = [(status, body.get("code")) for status, body in (loan.result(), correction.result())]
+            assert ends in (
+                [(201, None), (409, "on_loan")],
+                [(409, "parts_missing"), (201, None)],
+            ), ends
+
+
 def largest_swap():
     machine, slots, parts = new_machine("Organ", MOST_MOVES)
     shelf = {"shelf": "\U0001F527" * 200}  # JSON escapes each of these as 12 bytes.
@@ -142,6 +174,8 @@ try:
         wait_until_up(port)
     contention()
     largest_swap()
+    longest_record()
+    loans_race_corrections()
 finally:
     for server in servers:
         server.terminate()
