@@ -141,7 +141,9 @@ fn save(curator: Curator, edit tx: Tx, part: PartRow, home: SlotId?, reason: Str
   // that would have this transaction run again.
   _ = tx.execute_and_count("""
     update {access.parts_for(curator)}
-    set home_slot_id = {home}, last_correction_id = {correction.id} where id = {part.id}
+    set home_slot_id = {home}, previous_home_slot_id = home_slot_id,
+      last_correction_id = {correction.id}
+    where id = {part.id}
     """) catch error.Error { cause: :duplicate(..), .. } {
     fail parts.home_taken()
   }

@@ -255,34 +255,47 @@ pub Migrations is db.Schema {
           corrected_by bigint not null references account,
           corrected_at timestamptz not null default now(),
           constraint correction_changes_the_home
-            check (old_home_slot_id is distinct from new_home_slot_id));
-        create index correction_by_part on correction (part_id, id)
+            check (old_home_slot_id is distinct from new_home_slot_id),
+          unique (part_id, id))
         """,
     ).ignorable(),
 
-    // A part names its latest correction, which pairs each change of home with one record. Matching
-    // homes alone would let an old correction be used again, or a first one be made up.
-    db.step("add_last_correction", "alter table part add last_correction_id bigint").ignorable(),
+    // A part names its latest correction, and the home that it had before that. So each change of
+    // home is paired with one record, and an old one can't be used again, or a first one made up.
+    // The rules on parts have no subquery, which would slow every move.
+    db.step(
+      "add_last_correction",
+      """
+        alter table part
+          add last_correction_id bigint,
+          add previous_home_slot_id bigint,
+          add constraint part_names_its_own_correction foreign key (id, last_correction_id)
+            references correction (part_id, id)
+        """,
+    ).ignorable(),
     db_rules.on_insert("part_begins_uncorrected", "part", "new.last_correction_id is null")
       .ignorable(),
     db_rules.on_update(
       "home_only_changes_by_correction",
       "part",
       """
-        (new.home_slot_id, new.last_correction_id)
-          is not distinct from (old.home_slot_id, old.last_correction_id)
-        or exists (
-          select 1 from correction
-          where correction.id = new.last_correction_id and correction.part_id = new.id
-            and (old.last_correction_id is null or correction.id > old.last_correction_id)
-            and correction.old_home_slot_id is not distinct from old.home_slot_id
-            and correction.new_home_slot_id is not distinct from new.home_slot_id)
+        (new.home_slot_id, new.previous_home_slot_id, new.last_correction_id)
+          is not distinct from (old.home_slot_id, old.previous_home_slot_id, old.last_correction_id)
+        or new.previous_home_slot_id is not distinct from old.home_slot_id
+          and new.last_correction_id is not null
+          and (old.last_correction_id is null or new.last_correction_id > old.last_correction_id)
         """,
     ).ignorable(),
     db_rules.on_insert(
       "correction_has_been_made",
       "correction",
-      "exists (select 1 from part where id = new.part_id and last_correction_id = new.id)",
+      """
+        exists (
+          select 1 from part
+          where id = new.part_id and last_correction_id = new.id
+            and previous_home_slot_id is not distinct from new.old_home_slot_id
+            and home_slot_id is not distinct from new.new_home_slot_id)
+        """,
     ).ignorable(),
     db_rules.on_insert(
       "correction_leaves_loans_alone",

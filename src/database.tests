@@ -215,37 +215,47 @@ const record_first: Sql = """
   insert into correction (id, part_id, old_home_slot_id, new_home_slot_id, reason, corrected_by)
   values (1, 1, 1, 4, 'A slip', 1)
   """
-const make_first: Sql = "update part set home_slot_id = 4, last_correction_id = 1 where id = 1"
+const make_first: Sql = """
+  update part set home_slot_id = 4, previous_home_slot_id = 1, last_correction_id = 1 where id = 1
+  """
 const record_second: Sql = """
   insert into correction (id, part_id, old_home_slot_id, new_home_slot_id, reason, corrected_by)
   values (2, 1, 4, 1, 'No slip', 1)
   """
-const make_second: Sql = "update part set home_slot_id = 1, last_correction_id = 2 where id = 1"
+const make_second: Sql = """
+  update part set home_slot_id = 1, previous_home_slot_id = 4, last_correction_id = 2 where id = 1
+  """
 
 test "a change of home needs a correction of that part, between those very homes" {
-  rule = "home_only_changes_by_correction"
   museum.with_rows([collection], () => {
-    expect_refused(rule, [make_first])
-    expect_refused(rule, [
-      "update part set home_slot_id = null, last_correction_id = 1 where id = 1",
+    expect_refused("part_names_its_own_correction", [make_first])
+    expect_refused("correction_has_been_made", [
       record_first,
-    ])
-    expect_refused(rule, [
-      make_first,
       """
-        insert into correction (id, part_id, new_home_slot_id, reason, corrected_by)
-        values (1, 1, 4, 'It was never a spare', 1)
+        update part set home_slot_id = null, previous_home_slot_id = 1, last_correction_id = 1
+        where id = 1
         """,
     ])
 
+    // It was never a spare, whether or not the part's own row goes along with that.
+    as_spare: Sql = """
+      insert into correction (id, part_id, new_home_slot_id, reason, corrected_by)
+      values (1, 1, 4, 'A slip', 1)
+      """
+    expect_refused("correction_has_been_made", [as_spare, make_first])
+    expect_refused("home_only_changes_by_correction", [
+      as_spare,
+      "update part set home_slot_id = 4, last_correction_id = 1 where id = 1",
+    ])
+
     // Two spares, and one correction between them.
-    expect_refused(rule, [
+    expect_refused("part_names_its_own_correction", [
       "insert into part (id, name, part_type, shelf) values (4, 'V4', 'valve', 'A')",
-      "update part set home_slot_id = 4, last_correction_id = 1 where id = 4",
       """
         insert into correction (id, part_id, new_home_slot_id, reason, corrected_by)
         values (1, 3, 4, 'A slip', 1)
         """,
+      "update part set home_slot_id = 4, last_correction_id = 1 where id = 4",
     ])
 
     expect refusal([record_first, make_first]) is none
@@ -260,6 +270,9 @@ test "a correction can't be used a second time" {
     expect_refused(rule, [make_first])
     expect_refused(rule, ["update part set home_slot_id = 4 where id = 1"])
     expect_refused(rule, ["update part set last_correction_id = null where id = 1"])
+    expect_refused(rule, [
+      "update part set home_slot_id = 4, previous_home_slot_id = 1 where id = 1",
+    ])
   })
 }
 
@@ -272,8 +285,11 @@ test "a correction is only recorded along with its change" {
     expect_refused("home_only_changes_by_correction", [record_second, make_second])
     expect_refused("part_begins_uncorrected", [
       """
-        insert into part (id, name, part_type, shelf, last_correction_id)
-        values (4, 'V4', 'valve', 'A', 1)
+        with made_up as (
+          insert into correction (id, part_id, old_home_slot_id, reason, corrected_by)
+          values (1, 4, 4, 'A slip', 1))
+        insert into part (id, name, part_type, shelf, previous_home_slot_id, last_correction_id)
+        values (4, 'V4', 'valve', 'A', 4, 1)
         """,
     ])
     expect_refused("correction_changes_the_home", [
@@ -286,7 +302,9 @@ test "a correction is only recorded along with its change" {
 test "a correction is never deleted or edited" {
   museum.with_rows([collection], () => {
     expect refusal([record_first, make_first]) is none
-    expect_refused("correction_is_never_forgotten", ["delete from correction"])
+    expect refusal([record_second, make_second]) is none
+    expect_refused("correction_is_never_forgotten", ["delete from correction where id = 1"])
+    expect_refused("part_names_its_own_correction", ["delete from correction where id = 2"])
     expect_refused("correction_is_final", ["update correction set reason = 'Another'"])
     expect_refused("correction_is_final", ["update correction set old_home_slot_id = null"])
   })
@@ -340,16 +358,14 @@ const unused_rows: Sql = """
   insert into loan (id, machine_id, borrower, lent_by) values (9, 2, 'Mill', 1)
   """
 
-const record_spare: Sql = """
-  insert into correction (id, part_id, old_home_slot_id, reason, corrected_by)
-  values (9, 2, 2, 'A spare', 1)
-  """
-const make_spare: Sql = "update part set home_slot_id = null, last_correction_id = 9 where id = 2"
-
 // Each table that has ids, with a statement that deletes a row and one that renumbers it.
 const ways_to_free_an_id: [(Str, Sql, Sql)] = [
   ("account", "delete from account where id = 9", "update account set id = 10 where id = 9"),
-  ("correction", "delete from correction", "update correction set id = 10"),
+  (
+    "correction",
+    "delete from correction where id = 1",
+    "update correction set id = 10 where id = 1",
+  ),
   ("loan", "delete from loan", "update loan set id = 10, returned_at = now()"),
   ("machine", "delete from machine where id = 9", "update machine set id = 10 where id = 9"),
   ("part", "delete from part where id = 9", "update part set id = 10 where id = 9"),
@@ -367,7 +383,9 @@ const ways_to_free_an_id: [(Str, Sql, Sql)] = [
 // Every other rule goes by ids, so a row that took over another's id would get around them.
 test "an id always names the same row" {
   museum.with_rows([collection, proposal, unused_rows], () => {
-    expect refusal([record_spare, make_spare]) is none
+    // Nor does anything refer to the first of a part's two corrections.
+    for home in [none, some(2)] { _ = museum.created(museum.correct(museum.admin(), 2, home)) }
+
     tables = test_db.rows("""
       select table_name::text from information_schema.columns
       where table_schema = 'public' and column_name = 'id' and column_default like 'nextval%'
