@@ -26,6 +26,11 @@ The admin adds people and hands out their tokens. Here a volunteer takes the loo
     api $CORA GET /machines/1/missing
     api $CORA POST /loans '{"machine_id": 1, "borrower": "The Old Mill"}'    # 409, parts_missing
 
+If that valve was never the loom's, a curator corrects its home, on the record:
+
+    api $CORA POST /parts/1/corrections '{"home_slot_id": null, "reason": "It is a spare."}'
+    api $CORA GET /parts/1/corrections
+
 ## Routes
 A curator may do all that a volunteer may, and the admin all that a curator may. A *place* is `{"slot": ID}` or `{"shelf": "LABEL"}`.
 
@@ -41,6 +46,8 @@ A curator may do all that a volunteer may, and the admin all that a curator may.
 | `GET /machines/:id/missing` | curator | Its originals that aren't in it. Each has its `place`, and `found_in` names the machine and slot that have it |
 | `GET /parts`, `GET /parts/:id` | volunteer | Filter by `part_type`, `shelf`, or the `machine_id` that they're in |
 | `POST /parts` | curator | `name`, `part_type`, `place`, and `home_slot_id`, which is null for a spare |
+| `POST /parts/:id/corrections` | curator | `home_slot_id`, which is its true home or null for a spare, and a `reason`. It moves no part |
+| `GET /parts/:id/corrections` | curator | Oldest first. Each has its `id`, `part_id`, `old_home_slot_id`, `new_home_slot_id`, `reason`, `corrected_by` and `corrected_at` |
 | `POST /swaps` | volunteer | `moves`, each a `part_id` and the place that it goes `to`, and an optional `note` |
 | `GET /swaps`, `GET /swaps/:id` | volunteer | Their own swaps, or all of them for a curator. Filter by `status`: `proposed`, `approved`, `rejected` or `withdrawn` |
 | `POST /swaps/:id/approve` | curator | Makes all of the moves at once, and records where each part came `from` |
@@ -55,32 +62,36 @@ A list is `{"items": […], "next": …}`, with up to 200 items, and no `next` o
 
 A refusal is `{"error": "…"}`, and these have a `code` too:
 - **422, wrong in itself:** `unknown_part`, `unknown_slot`, `wrong_type`, `part_named_twice`, `slot_named_twice`.
-- **409, in conflict with how things stand:** `slot_taken`, `on_loan`, `parts_missing`, `swap_closed`, `loan_ended`, `home_taken`, `name_taken`.
+- **409, in conflict with how things stand:** `slot_taken`, `on_loan`, `parts_missing`, `swap_closed`, `loan_ended`, `home_taken`, `same_home`, `name_taken`.
 
 ## What's proved, checked and tested
-**Proved,** by the claims in src/layout.stet, moving.stet, swaps.stet, parts.stet and main.stet:
+**Proved,** by the claims in src/layout.stet, moving.stet, swaps.stet, parts.stet, corrections.stet and main.stet:
 - Given the parts and slots that were loaded, moves are judged possible exactly when each part exists and fits where it goes, no slot ends up with two parts, and every slot of a lent machine holds what it did before.
 - A proposal only succeeds if all of the moves that were sent have passed a check. Given the parts and slots that were loaded, they pass exactly when each part exists and fits, and no two are sent to one slot.
-- Only two functions take the part table for writing. One adds a loose part, and the other saves moves. That one is only called once the layout has been loaded for those very moves and they've been judged possible, and then it always is.
+- Only three functions take the part table for writing. One adds a loose part, one saves a correction, and the third saves moves. That one is only called once the layout has been loaded for those very moves and they've been judged possible, and then it always is.
 - Moves are only made by an approval or a registration. An approval first marks the swap approved, and then makes all of the moves that it read for that swap and no others. A registration moves only the new part, to the place that was given. Neither succeeds without saving its moves.
+- Given the part and the homes that were loaded, a correction is allowed exactly when it changes the home, the new home (if any) exists, fits and is free, and neither home is in a lent machine. It's saved only then, and then it always is, once, with the part, the home and the reason that were sent.
 
-The proofs stop at the SQL. They know which functions are called, in what order and with what values, but not which rows a statement reads or writes. So loading the right rows, saving a proposal or its moves, and adding a part loose are only tested. Nothing is proved about the routes that lend and return a machine, whose rules the database checks. They also trust src/access.stet to hand out the part table for writing by `parts_for` alone.
+The proofs stop at the SQL. They know which functions are called, in what order and with what values, but not which rows a statement reads or writes. So loading the right rows, saving a proposal or its moves, adding a part loose, and that saving a correction changes the home and moves nothing are only tested. So is which refusal a correction gets. Nothing is proved about the routes that lend and return a machine, whose rules the database checks. They also trust src/access.stet to hand out the part table for writing by `parts_for` alone.
 
 **Checked by the database at run time,** on each insert, update and delete, whichever program sends it (src/database.stet). A test tries to break each of these with plain SQL:
-- A part is on a shelf or in one slot that it fits, and no slot holds two. It's never deleted, and its home never changes.
-- A lent machine has all of its original parts in it, and is on only one loan. No part enters it, leaves it or moves inside it.
+- A part is on a shelf or in one slot that it fits, and no slot holds two. It's never deleted.
+- A slot is the home of at most one part, which fits it.
+- A home only changes along with a new correction of that part, from that home to the new one. No correction is saved without its change, or ever edited or deleted.
+- A lent machine has all of its original parts in it, and is on only one loan. No part enters it, leaves it or moves inside it, and no correction gives it an original or takes one away.
 - A swap only becomes approved if, at that commit, each of its parts is where it was sent.
 - A swap is closed once and never deleted. Its moves are never deleted, and none is added once it's closed. A move is only edited to record where its part came from, once, at approval.
 - A loan is never deleted, and is only edited to end it, once.
-- No account, machine, slot, part, swap or loan is deleted or given another id.
-- Whoever is named as approving or rejecting a swap, or as lending a machine, is a curator or the admin. Whoever is named as withdrawing a swap proposed it.
+- No account, machine, slot, part, swap, loan or correction is deleted or given another id.
+- Whoever is named as approving or rejecting a swap, lending a machine or correcting a home is a curator or the admin. Whoever is named as withdrawing a swap proposed it.
 
 The database doesn't know who is really calling, whether the recorded origin is true, or that a part which moves has a swap. So another program could move a part that isn't in a lent machine, change a loose spare's type, or add a move to a swap that's still proposed. It could also save a shelf's label that's blank or too long, and any request that reads that row then gets a 500.
 
 **Only tested:**
 - *Who may do what.* Every route, including any that's added later, is tried as a volunteer against others' swaps and the curators' routes.
 - *That a revoked token stops working, even for a request that's on its way.* Each kind of caller is tried with its token revoked or replaced halfway through a request. package.stet stops a route from taking one of the library's callers, which wouldn't notice.
-- *What stays private.* A scene is played with two different borrowers, and another with two different proposals, and an outsider's replies have to be identical. A plain test checks that a token isn't logged, shown again or stored with its account.
-- *The list of missing parts, each swap's record, and that valid requests are accepted.* Generated days at the museum are compared with a plain model of the spec, and a search looks for requests that get a 500.
-- *That a swap is whole or untouched, and judged as of its approval,* which rests on its being one serializable transaction. `stet test --thorough` tries every single fault that the simulator has, such as a crash or a lost reply, during an approval, a loan, a return and a registration. It doesn't try every pair of faults.
-- *Races* between approvals, withdrawals, loans, returns and registrations, in about 16 orders each, and between two real servers on one database.
+- *What stays private.* A scene is played with two different borrowers, another with two different proposals, and a third with two reasons for a correction, and an outsider's replies have to be identical. A plain test checks that a token isn't logged, shown again or stored with its account.
+- *The list of missing parts, each swap's record, each part's list of corrections, and that valid requests are accepted.* Generated days at the museum are compared with a plain model of the spec, and a search looks for requests that get a 500.
+- *That a swap is whole or untouched, and judged as of its approval,* which rests on its being one serializable transaction. `stet test --thorough` tries every single fault that the simulator has, such as a crash or a lost reply, during an approval, a loan, a return, a registration and a correction. It doesn't try every pair of faults.
+- *Races* between approvals, withdrawals, loans, returns, registrations and corrections, in about 16 orders each, and between two real servers on one database.
+- *That a database from before corrections opens,* and its homes can then be corrected.
