@@ -1,7 +1,7 @@
 # Notes
 
 ## Open questions about the spec
-- **May a curator make a missing original a spare?** A destroyed original isn't to be written off, but the service can't tell that from mending a slip. So we allow it, as the ticket's rules do. Its machine is then cleared for loan, and the correction says who did that and why. The alternative is to have a second curator agree.
+- **Should an old recall be refused if it would now strip another machine?** A plan never takes another machine's original out of that machine. But a recall's moves are fixed when it's filed, and approval takes each part from wherever it is then. So if a displaced part has since gone home, approval takes it out again. We allow that, since the ticket only has approval look at the recall's own machine. The alternative is another 409, after which the curator files afresh.
 
 ## What must always hold
 1. Every part is in exactly one place: on a shelf, or in one slot that it fits.
@@ -16,11 +16,16 @@
 10. Once a token has been revoked or replaced, no request is carried out with it, even one that was already being sent. Only one that's already at work in the database may finish.
 11. An id always names the same account, machine, slot, part, swap, loan or correction.
 12. A slot is the home of at most one part, and that part fits it.
+13. At the moment that a recall is approved, its machine has all of its originals in it, whatever has been moved, registered or corrected since it was filed.
+14. If nothing changes between the plan, the filing and the approval, then a recall that was filed is approved, and does exactly what the plan showed.
+15. A plan never takes another machine's original out of that machine, and never moves a part into, out of or within a lent one.
+16. Whether a swap is a recall, and of which machine, never changes. Only filing a recall makes one.
 
 ## Other rules
 - An original is "back in" its machine if it's in any of that machine's slots. If two of its own valves have changed places, neither is missing.
 - A machine may be lent with a borrowed part in it. That part is away until the machine returns, and until then its own machine can't be made whole or lent.
 - A destroyed original isn't written off. It's missing, and its machine isn't cleared.
+- A curator may make a missing original a spare, on the record. Its machine then no longer misses it.
 - A move doesn't say where its part comes from. Approval takes the part from wherever it is then, even a machine that it has since been put in.
 - A curator may approve their own proposal.
 - Proposals have no quota.
@@ -36,6 +41,14 @@
 - A correction is refused for the first of these: a bad body, an unknown part, `unknown_slot` or `wrong_type`, `same_home`, `on_loan` if either home is in a lent machine, and `home_taken`.
 - A correction is of one part. To exchange two parts' homes, first make one of them a spare. Its machine doesn't miss it in the meantime.
 - A correction's reason has up to 2,000 characters, and can't be blank.
+- A recall's plan is these moves, and no others:
+  1. Each missing original goes to its home slot. One that's in a lent machine is blocked: it stays there, and displaces nothing.
+  2. If another of the machine's originals is displaced, it goes to its own home, and so on.
+  3. Each other displaced part goes to its own home, if that's empty or the plan vacates it.
+  4. The rest, in order of id, each take the fitting slot with the lowest id that the plan vacates in another machine and hasn't refilled, or else go to the named shelf.
+- A plan is shown whole, even if it has too many moves to be filed.
+- Filing a recall works its plan out afresh, and is refused for the first of these: bad input, an unknown machine, `nothing_missing`, `on_loan` if an original is blocked, and `too_many_moves`.
+- A recall is a swap, and its moves are never worked out again. Its approval is refused as any swap's is, and only then with `parts_missing` if its machine would still miss an original.
 - Only registered parts count. A machine with empty slots, or with no registered originals, can be lent.
 - No original can be registered for a machine while it's on loan. A slot can be, and stays empty until the machine returns.
 - Machines' names are unique, and so are the names of one machine's slots, going by their exact spelling. Parts' and people's needn't be.
