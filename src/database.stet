@@ -319,5 +319,26 @@ pub Migrations is db.Schema {
 
     // This comes last, so that homes are guarded at every point of the upgrade.
     db_rules.drop("part_keeps_its_home").ignorable(),
+
+    // A swap may be the recall of a machine's originals. An older build takes it for a plain swap,
+    // but can't approve it against these rules.
+    db.step("add_recall_of", "alter table swap add recall_of bigint references machine")
+      .ignorable(),
+    db_rules.on_update(
+      "swap_keeps_its_recall_of",
+      "swap",
+      "new.recall_of is not distinct from old.recall_of",
+    ).ignorable(),
+    db_rules.on_update(
+      "approved_recall_leaves_none_missing",
+      "swap",
+      """
+        new.status <> 'approved' or not exists (
+          select 1 from slot home join part on part.home_slot_id = home.id
+          where home.machine_id = new.recall_of and not exists (
+            select 1 from slot here
+            where here.id = part.slot_id and here.machine_id = new.recall_of))
+        """,
+    ).ignorable(),
   ]
 }

@@ -349,6 +349,62 @@ test "a database from before corrections opens, and its homes can be corrected" 
   })
 }
 
+// The same moves as `proposal`, as a recall of the press, which has no originals yet.
+const recall: Sql = """
+  with added as (insert into swap (id, note, proposed_by, recall_of) values (1, '', 1, 2))
+  insert into swap_move (swap_id, position, part_id, to_slot_id, to_shelf)
+  values (1, 0, 3, 1, null), (1, 1, 1, null, 'B')
+  """
+
+test "a recall is only approved if its machine then has all of its originals" {
+  museum.with_rows([collection, recall], () => {
+    // The press gains an original, which is on a shelf or in the loom.
+    misplace: [Sql] = [
+      "insert into part (id, name, part_type, home_slot_id, shelf) values (4, 'P', 'valve', 4, 'A')",
+      """
+        with added as (insert into slot (id, machine_id, name, part_type) values (5, 1, 'd', 'valve'))
+        insert into part (id, name, part_type, home_slot_id, slot_id) values (4, 'P', 'valve', 4, 5)
+        """,
+    ]
+    expect refusal([each(misplace)]) is none
+    expect_refused("approved_recall_leaves_none_missing", [
+      mark_approved,
+      record_origins,
+      shelve_valve,
+      fit_spare,
+    ])
+
+    expect refusal(["update part set slot_id = 4, shelf = null where id = 4"]) is none
+    approve()
+
+    // The rule is about that moment alone.
+    expect refusal(["update part set slot_id = null, shelf = 'A' where id = 4"]) is none
+  })
+}
+
+test "a swap never becomes a recall, stops being one or changes its machine" {
+  rule = "swap_keeps_its_recall_of"
+  museum.with_rows([collection, proposal], () => {
+    expect_refused(rule, ["update swap set recall_of = 2"])
+  })
+
+  museum.with_rows([collection, recall], () => {
+    expect_refused(rule, ["update swap set recall_of = null"])
+    expect_refused(rule, ["update swap set recall_of = 1", mark_rejected])
+  })
+}
+
+const migrations_before_recalls = 45
+
+test "a database from before recalls opens, and none of its swaps is one" {
+  museum.with_old_rows(migrations_before_recalls, [collection, proposal], () => {
+    admin = museum.admin()
+    expect admin.get("/swaps").json_at("items.0.recall_of") == "null"
+    expect admin.get("/swaps/1").json_at("recall_of") == "null"
+    expect admin.post("/swaps/1/approve", "").json_at("recall_of") == "null"
+  })
+}
+
 // Nothing refers to these, so no foreign key protects them.
 const unused_rows: Sql = """
   insert into account (id, name, role) values (9, 'Vic', 'volunteer');

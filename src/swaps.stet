@@ -8,7 +8,8 @@ import server/http { Created }
 import server/row
 import server/verbs { Verbs }
 import ./access {
-  AccountId, Bearer, Curator, MaybeCurator, Member, PartId, SlotId, SwapId, SwapMoves, Swaps,
+  AccountId, Bearer, Curator, MachineId, MaybeCurator, Member, PartId, SlotId, SwapId, SwapMoves,
+  Swaps,
 }
 import ./fields { Name, Paging }
 import ./layout { Moves, Place }
@@ -33,6 +34,7 @@ data Summary is Row {
   id: SwapId,
   status: Status,
   note: Text,
+  recall_of: MachineId?,  // The machine that this swap has to make whole, if it's a recall.
   proposed_by: AccountId,
   proposed_at: Moment,
   closed_by: AccountId?,
