@@ -21,6 +21,7 @@ fn set_up_volunteer(name: Str) -> Customer {
     _ = created(museum.correct(curator, part, home, "a slip about {name}"))
   }
 
+  expect curator.get("/machines/{machine}/recall?shelf=B").status() == 200
   _ = created(curator.post("/loans", "\{\"machine_id\":{lent},\"borrower\":\"The Old Mill\"}"))
 
   for _ in 0..2 {
@@ -38,6 +39,7 @@ fn set_up_volunteer(name: Str) -> Customer {
       "/loans/*",
       "POST /machines/*",
       "GET /machines/:id/missing",
+      "GET /machines/:id/recall",
       "POST /parts",
       "/parts/:id/corrections",
       "POST /swaps/:id/approve",

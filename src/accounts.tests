@@ -57,6 +57,7 @@ const requests: List<(Text, Text, Text)> = [
   ("GET", "/swaps/1", "\{}"),
   ("GET", "/loans", "\{}"),
   ("GET", "/machines/1/missing", "\{}"),
+  ("GET", "/machines/1/recall?shelf=B", "\{}"),
   ("GET", "/parts/2/corrections", "\{}"),
   ("POST", "/parts/2/corrections", `{"home_slot_id":null,"reason":"A slip"}`),
   ("POST", "/swaps/1/approve", "\{}"),

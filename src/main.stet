@@ -16,6 +16,7 @@ import ./database
 import ./loans
 import ./moving
 import ./originals
+import ./recalls
 import ./swaps
 import ./parts
 import ./machines
@@ -38,6 +39,7 @@ fn add_routes(edit router: http.Router<Bearer>) {
   corrections.add_routes(edit router)
   swaps.add_routes(edit router)
   originals.add_routes(edit router)
+  recalls.add_routes(edit router)
   loans.add_routes(edit router)
   router.health("/healthz", () => true)
 }

@@ -65,6 +65,10 @@ fn load_layout(edit tx: Tx, moves: Moves) -> Layout {
     "select * from {access.parts()} where id = any({moves.keys()}) or slot_id = any({entered})"
   )
 
+  layout_of(parts, load_slots(edit tx, entered + parts.filter_map(part => part.slot_id)))
+}
+
+pub fn layout_of(parts: [PartRow], take slots: Map<SlotId, layout.Slot>) -> Layout {
   Layout {
     parts: Map.of(
       parts,
@@ -73,7 +77,7 @@ fn load_layout(edit tx: Tx, moves: Moves) -> Layout {
         layout.Part { part_type: row.part_type, place: stored_place(row.slot_id, row.shelf) },
       ),
     ),
-    slots: load_slots(edit tx, entered + parts.filter_map(part => part.slot_id)),
+    slots,
   }
 }
 

@@ -32,9 +32,9 @@ pub fn missing_from(machine: MachineId) -> sql.Rows<MissingRow> {
 pub data FoundIn is Row { machine_id: MachineId?, machine_name: Text?, slot_name: Text? }
 pub data MissingRow is Row { part: PartRow, found_in: FoundIn }
 
-data Missing { part: format.Flat<Part>, found_in: FoundIn? }
-FoundIn is Json
-Missing is Json { writes_null = true }
+pub data Missing { part: format.Flat<Part>, found_in: FoundIn? }
+pub FoundIn is Json
+pub Missing is Json { writes_null = true }
 
 fn list_missing(_: Curator, edit tx: Tx, id: MachineId, paging: Paging) -> Page<Missing> {
   machine = machines.find(edit tx, id)
