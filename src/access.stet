@@ -83,6 +83,9 @@ pub Curator is verbs.Caller<Bearer> {
   }
 }
 
+// A curator may do all that any member may.
+pub fn Curator.as_member(self) -> Member { Member { id: @id, by: http.caller_of_staff(@staff) } }
+
 // Anyone who has signed in, along with whether they're a curator.
 pub check MaybeCurator { member: Member, curator: Curator? }
 

@@ -22,6 +22,8 @@ fn set_up_volunteer(name: Str) -> Customer {
   }
 
   expect curator.get("/machines/{machine}/recall?shelf=B").status() == 200
+  recall = "\{\"shelf\":\"B\",\"note\":\"a recall for {name}\"}"
+  _ = created(curator.post("/machines/{machine}/recall", recall))
   _ = created(curator.post("/loans", "\{\"machine_id\":{lent},\"borrower\":\"The Old Mill\"}"))
 
   for _ in 0..2 {
@@ -39,7 +41,7 @@ fn set_up_volunteer(name: Str) -> Customer {
       "/loans/*",
       "POST /machines/*",
       "GET /machines/:id/missing",
-      "GET /machines/:id/recall",
+      "/machines/:id/recall",
       "POST /parts",
       "/parts/:id/corrections",
       "POST /swaps/:id/approve",
@@ -50,10 +52,12 @@ fn set_up_volunteer(name: Str) -> Customer {
       ([volunteer], "select * from correction"),
       ([volunteer], "select * from loan"),
       ([volunteer], "select * from swap where status = 'approved'"),
+      ([volunteer], "select * from swap where recall_of is not null"),
     ],
     never_sees: [
       ([volunteer], "select borrower from loan"),
       ([volunteer], "select reason from correction"),
+      ([volunteer], "select note from swap where recall_of is not null"),
     ],
   }
 }
@@ -107,6 +111,7 @@ test "a volunteer can't tell who has borrowed a machine" {
     _ = hall.vic.post("/loans", "\{\"machine_id\":{hall.loom},\"borrower\":\"The Old Mill\"}")
     _ = museum.propose(hall.vic, [(hall.loom_valve, :shelf("B"))])
     _ = museum.correct(hall.vic, hall.loom_valve, none)
+    _ = museum.recall(hall.vic, hall.loom)
   })
 }
 

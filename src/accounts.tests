@@ -47,7 +47,7 @@ test "a curator who's revoked while sending a loan doesn't lend the machine" {
 }
 
 // Each kind of caller, by each kind of route. All of these work for the hall's curator, once she
-// has proposed a swap and lent the press.
+// has proposed a swap and lent the press, and the loom misses an original.
 const requests: List<(Text, Text, Text)> = [
   ("GET", "/me", "\{}"),
   ("GET", "/parts/1", "\{}"),
@@ -58,6 +58,7 @@ const requests: List<(Text, Text, Text)> = [
   ("GET", "/loans", "\{}"),
   ("GET", "/machines/1/missing", "\{}"),
   ("GET", "/machines/1/recall?shelf=B", "\{}"),
+  ("POST", "/machines/1/recall", `{"shelf":"B"}`),
   ("GET", "/parts/2/corrections", "\{}"),
   ("POST", "/parts/2/corrections", `{"home_slot_id":null,"reason":"A slip"}`),
   ("POST", "/swaps/1/approve", "\{}"),
@@ -70,6 +71,7 @@ test "a request is only carried out if its token still works then" {
   museum.with_hall(hall => {
     _ = museum.created(museum.propose(hall.cora, [(hall.spare, :shelf("B"))]))
     _ = museum.created(hall.lend(hall.press))
+    _ = museum.new_part(museum.new_slot(hall.loom, "bypass"), :shelf("A"))
 
     (reply, _) = tasks.all(
       () => hall.cora.with_slow_body(2s).call(method, path, body),

@@ -94,6 +94,14 @@ pub fn propose(by: TestClient, moves: [(Int, Place)]) -> Reply {
   by.post("/swaps", json.object().put("moves", list).finish())
 }
 
+pub fn plan_of(by: TestClient, machine: Int, shelf: Str = "Store") -> Reply {
+  by.get("/machines/{machine}/recall?shelf={shelf.percent_encode()}")
+}
+
+pub fn recall(by: TestClient, machine: Int, shelf: Str = "Store") -> Reply {
+  by.post("/machines/{machine}/recall", json.object().put("shelf", shelf).finish())
+}
+
 // Two machines with one valve each, which is at home, and a spare valve on a shelf.
 pub data Hall {
   cora: TestClient,  // a curator
@@ -123,7 +131,7 @@ pub fn new_hall() -> Hall {
   }
 }
 
-const hall_rows: Sql = """
+pub const hall_rows: Sql = """
   insert into account (name, role, token_hash)
   values ('cora', 'curator', sha256(repeat('c', 64)::bytea)),
     ('vic', 'volunteer', sha256(repeat('d', 64)::bytea));
@@ -136,8 +144,11 @@ const hall_rows: Sql = """
 
 // Starts a server that has what `new_hall` makes, without sending it any requests. A simulation
 // repeats its whole test for each fault and each order, so it tries more of them this way.
-pub fn with_hall(scene: fn(Hall)) {
-  with_rows([hall_rows], () => scene(Hall {
+pub fn with_hall(scene: fn(Hall)) { with_rows([hall_rows], () => scene(stored_hall())) }
+
+// The hall that `hall_rows` makes.
+pub fn stored_hall() -> Hall {
+  Hall {
     cora: with_token("cora", "c".repeat(64)),
     vic: with_token("vic", "d".repeat(64)),
     spare: 1,
@@ -147,7 +158,7 @@ pub fn with_hall(scene: fn(Hall)) {
     press: 2,
     press_slot: 2,
     press_valve: 3,
-  }))
+  }
 }
 
 // The volunteer proposes the moves. Returns the swap's id.

@@ -1,9 +1,10 @@
-// A curator asks what it would take to bring a machine's originals back.
+// A curator asks what it would take to bring a machine's originals back, and files that as a swap.
+import error
 import format
 import json { Json }
 import sql { Row }
 import server/db { Tx }
-import server/http
+import server/http { Created }
 import server/verbs { Verbs }
 import ./access { Bearer, Curator, MachineId, PartId, PartRow, SlotId }
 import ./fields { Name }
@@ -12,10 +13,12 @@ import ./machines
 import ./moving
 import ./originals { FoundIn, Missing }
 import ./parts { Part }
-import ./planning { Survey }
+import ./planning { Plan, Survey }
+import ./swaps { MoveList, NewMove, Proposal, Swap }
 
 pub fn add_routes(edit router: http.Router<Bearer>) {
   router.query("GET /machines/:id/recall", show_plan)
+  router.change("POST /machines/:id/recall", file_recall)
 }
 
 data NamedSlot is Json, Row {
@@ -87,8 +90,9 @@ data ShownPlan is Json {
   borrowed: List<Part>,
 }
 
-// Elsewhere the database refuses a NUL as it's saved, but a recall's label may never get that far.
+// Elsewhere the database refuses a NUL as it's saved, but these may never get that far.
 type Label = Name where not it.contains("\0"), "can't hold a NUL"
+type Note = swaps.Note where not it.contains("\0"), "can't hold a NUL"
 
 data PlanQuery is http.Query { shelf: Label }
 
@@ -114,4 +118,28 @@ fn show_plan(_: Curator, edit tx: Tx, id: MachineId, query: PlanQuery) -> ShownP
     emptied: plan.emptied.map(slot_id => copy stock.slots[slot_id]),
     borrowed: plan.borrowed.map(part_id => stock.part(part_id)),
   }
+}
+
+data NewRecall is Json { shelf: Label, note: Note = "" }
+
+fn file_recall(curator: Curator, edit tx: Tx, id: MachineId, new: NewRecall) -> Created<Swap> {
+  plan = load_stock(edit tx, id).survey.plan(new.shelf)
+  proposal = Proposal { note: new.note, moves: moves_to_file(plan) }
+  Created(swaps.file(curator.as_member(), edit tx, proposal, recall_of: id))
+}
+
+// Fails with the first refusal that applies. Callers rely on their order.
+fn moves_to_file(plan: Plan) -> MoveList {
+  if plan.moves.is_empty() and plan.blocked.is_empty() {
+    fail error.conflict("the machine has all of its original parts", code: "nothing_missing")
+  }
+
+  if plan.blocked.first() is some(id) {
+    fail error.conflict("part {id.value} is in a lent machine", code: "on_loan")
+  }
+
+  MoveList.of(plan.moves.map((part_id, to) => NewMove { part_id, to })) else fail error.conflict(
+    "{plan.moves.size} moves are too many for a swap",
+    code: "too_many_moves",
+  )
 }

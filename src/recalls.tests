@@ -1,13 +1,12 @@
 import json
-import server/scenarios { Reply, TestClient }
+import server/scenarios { Reply, TestClient, kill, start }
 import server/test_db
-import ./museum { created, in_slot, new_machine, new_person, new_slot, with_hall, with_server }
+import ./museum {
+  created, in_slot, is_refusal, new_machine, new_part, new_person, new_slot, plan_of, recall,
+  with_hall, with_server,
+}
 
 with scenarios
-
-fn plan_of(by: TestClient, machine: Int) -> Reply {
-  by.get("/machines/{machine}/recall?shelf=Store")
-}
 
 // Three machines, whose slots and parts go by their names. Any other place is a shelf.
 data Gallery {
@@ -102,11 +101,45 @@ fn Gallery.shows_the_plan(self) {
 }
 
 fn Gallery.refuses_bad_requests(self) {
-  expect plan_of(@vic, @loom).status() == 403
-  expect plan_of(@cora, 99).status() == 404
-  for query in ["", "?shelf=", "?shelf=%20%20"] {
-    expect @cora.get("/machines/{@loom}/recall{query}").status() == 400
+  expect plan_of(@vic, @loom).status() == 403 and recall(@vic, @loom).status() == 403
+  expect plan_of(@cora, 99).status() == 404 and recall(@cora, 99).status() == 404
+  path = "/machines/{@loom}/recall"
+  expect @cora.get(path).status() == 400 and @cora.post(path, "\{}").status() == 400
+  for shelf in ["", "  "] {
+    expect plan_of(@cora, @loom, shelf).status() == 400
+    expect recall(@cora, @loom, shelf).status() == 400
   }
+
+  forged = `{"moves":[{"part_id":1,"to":{"shelf":"Bench"}}],"recall_of":1}`
+  expect @cora.post("/swaps", forged).status() == 400
+  expect swaps_saved() == 0
+}
+
+// Returns the recall's id.
+fn Gallery.files_it_once(self) -> Int {
+  before = all_parts()
+  keyed = @cora.with_header("idempotency-key", "k")
+  (path, body) = ("/machines/{@loom}/recall", `{"shelf":"Store","note":"For the Mill"}`)
+  (filed, again) = (keyed.post(path, body), keyed.post(path, body))
+  id = created(filed)
+  expect again.status() == 201 and again.body == filed.body
+  expect filed.text_at("status") == "proposed" and filed.text_at("note") == "For the Mill"
+  expect filed.int_at("proposed_by") == @cora.get("/me").int_at("id")
+  expect filed.int_at("recall_of") == @loom and filed.int_at("moves.size") == 8
+  for at, (part, _, to) in loom_recall {
+    expect filed.json_at("moves.{at}")
+      == json.object().put("part_id", @parts[part]).put("to", @place(to)).finish()
+  }
+
+  expect all_parts() == before
+  kill()
+  start([])
+
+  list = @cora.get("/swaps")
+  expect list.int_at("items.size") == 1 and list.int_at("items.0.recall_of") == @loom
+  expect @cora.get("/swaps/{id}").body == filed.body
+  expect @vic.get("/swaps/{id}").status() == 404
+  id
 }
 
 // These are the ticket's cases, in order.
@@ -115,14 +148,54 @@ test "a machine's originals are recalled" {
     gallery = new_gallery()
     gallery.shows_the_plan()
     gallery.refuses_bad_requests()
+    _ = gallery.files_it_once()
   })
 }
 
-test "a bad label is refused, even if nothing would be shelved or there's no such machine" {
+test "a bad label or note is refused, even if it wouldn't be saved or there's no such machine" {
   with_hall(hall => {
-    path = "/machines/{each(hall.loom, 99)}/recall"
-    for label in [" \t\n", "\u{a0}\u{3000}", "a".repeat(201), "a\0b"] {
-      expect hall.cora.get("{path}?shelf={label.percent_encode()}").status() == 400
+    machine = each(hall.loom, 99)
+    for shelf in [" \t\n", "\u{a0}\u{3000}", "a".repeat(201), "a\0b"] {
+      expect plan_of(hall.cora, machine, shelf).status() == 400
+      expect recall(hall.cora, machine, shelf).status() == 400
     }
+
+    for note in ["a".repeat(2_001), "a\0b"] {
+      body = json.object().put("shelf", "Store").put("note", note).finish()
+      expect hall.cora.post("/machines/{machine}/recall", body).status() == 400
+    }
+  })
+}
+
+// The loom misses 501 originals, which are on a shelf.
+const many_missing: Sql = """
+  insert into slot (machine_id, name, part_type) select 1, n, 'reed' from generate_series(1, 501) n;
+  insert into part (name, part_type, home_slot_id, shelf)
+  select name, 'reed', id, 'Bench' from slot where part_type = 'reed'
+  """
+
+test "filing gets the first refusal that applies" {
+  museum.with_rows([museum.hall_rows, many_missing], () => {
+    hall = museum.stored_hall()
+    expect is_refusal(recall(hall.cora, hall.press), 409, "nothing_missing")
+    expect is_refusal(recall(hall.cora, hall.loom), 409, "too_many_moves")
+
+    expect hall.swap([(hall.loom_valve, in_slot(new_slot(hall.press, "bypass")))]).status() == 200
+    _ = created(hall.lend(hall.press))
+    expect is_refusal(recall(hall.cora, hall.loom), 409, "on_loan")
+    expect swaps_saved() == 1
+  })
+}
+
+test "a recall is rejected or withdrawn like any swap, and stays a recall" {
+  with_hall(hall => {
+    _ = new_part(new_slot(hall.loom, "bypass"), :shelf("B"))
+    id = created(recall(hall.cora, hall.loom))
+    expect new_person("carl", "curator").post("/swaps/{id}/withdraw", "").status() == 404
+
+    (action, status) = each(("reject", "rejected"), ("withdraw", "withdrawn"))
+    closed = hall.cora.post("/swaps/{id}/{action}", "")
+    expect closed.text_at("status") == status and closed.int_at("recall_of") == hall.loom
+    expect is_refusal(hall.approve(id), 409, "swap_closed")
   })
 }

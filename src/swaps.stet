@@ -26,11 +26,11 @@ pub fn add_routes(edit router: http.Router<Bearer>) {
   router.change("POST /swaps/:id/withdraw", withdraw)
 }
 
-type Status = proposed | approved | rejected | withdrawn
-Status is Json
-Status is Row
+pub type Status = proposed | approved | rejected | withdrawn
+pub Status is Json
+pub Status is Row
 
-data Summary is Row {
+pub data Summary is Row {
   id: SwapId,
   status: Status,
   note: Text,
@@ -41,10 +41,10 @@ data Summary is Row {
   closed_at: Moment?,
 }
 
-Summary is Json { writes_null = true }
+pub Summary is Json { writes_null = true }
 
 // Only an approved swap's moves have a `from`, which is where the part was at that moment.
-data Move is Json { part_id: PartId, from: Place?, to: Place }
+pub data Move is Json { part_id: PartId, from: Place?, to: Place }
 
 data MoveRow is Row {
   position: Int,
@@ -55,7 +55,7 @@ data MoveRow is Row {
   to_shelf: Name?,
 }
 
-data Swap is Json { summary: format.Flat<Summary>, moves: List<Move> }
+pub data Swap is Json { summary: format.Flat<Summary>, moves: List<Move> }
 
 // Fails with 404 unless the swap is one of `swaps`.
 fn find(edit tx: Tx, swaps: sql.Rows<Swaps>, moves: sql.Rows<SwapMoves>, id: SwapId) -> Swap {
@@ -87,13 +87,17 @@ fn list_swaps(caller: MaybeCurator, filter: Filter, paging: Paging) -> Page<Summ
   db.page<Summary>(rows, "id", paging.page())
 }
 
-type Note = Text where it.char_count() <= 2_000
-data NewMove is Json { part_id: PartId, to: Place }
-type MoveList = List<NewMove> where 1 <= it.size <= 500, "must have 1 to 500 moves"
-data Proposal is Json { note: Note = "", moves: MoveList }
+pub type Note = Text where it.char_count() <= 2_000
+pub data NewMove is Json { part_id: PartId, to: Place }
+pub type MoveList = List<NewMove> where 1 <= it.size <= 500, "must have 1 to 500 moves"
+pub data Proposal is Json { note: Note = "", moves: MoveList }
+
+fn propose(member: Member, edit tx: Tx, new: Proposal) -> Created<Swap> {
+  Created(file(member, edit tx, new, recall_of: none))
+}
 
 // A proposal reserves nothing, and is refused only if it could never be approved.
-fn propose(member: Member, edit tx: Tx, new: Proposal) -> Created<Swap> {
+pub fn file(member: Member, edit tx: Tx, new: Proposal, recall_of: MachineId?) -> Swap {
   // It only succeeds if all of the moves that were sent have passed the check together.
   claim if succeeds {
     last moving.check_possible(_, checked) returned _
@@ -103,11 +107,10 @@ fn propose(member: Member, edit tx: Tx, new: Proposal) -> Created<Swap> {
   moves = by_part(new.moves)
   moving.check_possible(edit tx, moves)
 
-  summary = row.required(
-    tx.execute_one<Summary>(
-      "insert into {access.own_swaps(member)} (note) values ({new.note}) returning *"
-    )
-  )
+  summary = row.required(tx.execute_one<Summary>("""
+    insert into {access.own_swaps(member)} (note, recall_of)
+    values ({new.note}, {recall_of}) returning *
+    """))
   rows = List.filled_by(new.moves.size, position => {
     move = new.moves[position]
     MoveRow {
@@ -119,10 +122,10 @@ fn propose(member: Member, edit tx: Tx, new: Proposal) -> Created<Swap> {
   })
 
   _ = tx.insert_all(access.own_moves(member, summary.id), rows)
-  Created(Swap {
+  Swap {
     summary: format.Flat(summary),
     moves: moves.map((part_id, to) => Move { part_id, from: none, to }),
-  })
+  }
 }
 
 fn by_part(list: [NewMove]) -> Moves {
