@@ -52,11 +52,7 @@ fn lend(curator: Curator, edit tx: Tx, new: NewLoan) -> Created<Loan> {
     fail error.conflict("the machine is on loan already", code: "on_loan")
   }
 
-  missing = row.required(tx.one<Int>("select count(*) from {originals.missing_from(machine.id)}"))
-  if missing > 0 {
-    fail error.conflict("the machine lacks {missing} of its original parts", code: "parts_missing")
-  }
-
+  originals.check_none_missing(edit tx, machine.id)
   Created(row.required(tx.execute_one<Loan>("""
     insert into {access.loans_for(curator)} (machine_id, borrower, lent_by)
     values ({machine.id}, {new.borrower}, {curator.id}) returning *

@@ -1,9 +1,11 @@
 // Which of its original parts a machine is missing, and where they are.
+import error
 import format
 import json { Json }
 import sql { Row }
 import server/db { Page, Tx }
 import server/http
+import server/row
 import server/verbs { Verbs }
 import ./access { Bearer, Curator, MachineId, PartRow }
 import ./fields { Paging }
@@ -16,7 +18,7 @@ pub fn add_routes(edit router: http.Router<Bearer>) {
 
 // A part whose home is in the machine, and that's on a shelf or in another machine. One that's in
 // another of its own machine's slots isn't missing.
-pub fn missing_from(machine: MachineId) -> sql.Rows<MissingRow> {
+fn missing_from(machine: MachineId) -> sql.Rows<MissingRow> {
   """
     select part.*, host.id as machine_id, host.name as machine_name, slot.name as slot_name
     from {access.parts()}
@@ -26,6 +28,14 @@ pub fn missing_from(machine: MachineId) -> sql.Rows<MissingRow> {
         select slot.id from {access.slots()} where slot.machine_id = {machine})
       and slot.machine_id is distinct from {machine}
     """
+}
+
+// Fails unless the machine has all of its originals in it.
+pub fn check_none_missing(edit tx: Tx, machine: MachineId) {
+  missing = row.required(tx.one<Int>("select count(*) from {missing_from(machine)}"))
+  if missing > 0 {
+    fail error.conflict("the machine lacks {missing} of its original parts", code: "parts_missing")
+  }
 }
 
 // Where a missing part is installed. These are all null if it's on a shelf.

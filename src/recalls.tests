@@ -1,9 +1,10 @@
 import json
+import tasks
 import server/scenarios { Reply, TestClient, kill, start }
 import server/test_db
 import ./museum {
-  created, in_slot, is_refusal, new_machine, new_part, new_person, new_slot, plan_of, recall,
-  with_hall, with_server,
+  created, in_slot, is_refusal, new_machine, new_part, new_person, new_slot, place_of, plan_of,
+  recall, with_hall, with_server,
 }
 
 with scenarios
@@ -56,6 +57,24 @@ fn Gallery.register(edit self, name: Str, part_type: Str, home: Str?, place: Str
     .put("place", @place(place))
   @parts[name] = created(@cora.post("/parts", body.finish()))
 }
+
+fn Gallery.approve(self, swap: Int) -> Reply { @cora.post("/swaps/{swap}/approve", "") }
+
+// Makes the moves by a plain swap.
+fn Gallery.move(self, moves: [(Str, Str)]) {
+  proposal = museum.propose(@cora, moves.map(((part, to)) => (@parts[part], @place(to))))
+  expect @approve(created(proposal)).json_at("recall_of") == "null"
+}
+
+fn Gallery.lend(self, machine: Int) -> Reply {
+  @cora.post("/loans", json.object().put("machine_id", machine).put("borrower", "Mill").finish())
+}
+
+fn Gallery.missing(self, machine: Int) -> Text {
+  @cora.get("/machines/{machine}/missing").json_at("items")
+}
+
+fn are_empty(plan: Reply, lists: [Str]) -> Bool { lists.all(list => plan.json_at(list) == "[]") }
 
 // A part, and the places that it goes from and to.
 type Step = (Text, Text, Text)
@@ -142,13 +161,105 @@ fn Gallery.files_it_once(self) -> Int {
   id
 }
 
+fn Gallery.approves_it_only_if_whole(edit self, id: Int) {
+  @register("F", "valve", "L5", "Bench")
+  @register("G", "belt", none, "L6")
+  expect is_refusal(@approve(id), 409, "slot_taken")
+  @move([("G", "Bench")])
+
+  before = all_parts()
+  expect is_refusal(@approve(id), 409, "parts_missing")
+  expect @cora.get("/swaps/{id}").text_at("status") == "proposed"
+  expect all_parts() == before and place_of(@parts["A"]) == @place("P1")
+
+  _ = created(museum.correct(@cora, @parts["F"], none))
+  approval = @approve(id)
+  expect approval.status() == 200 and approval.int_at("recall_of") == @loom
+  @expect_moves(approval, loom_recall)
+  expect @missing(@loom) == "[]" and @missing(@press) == "[]"
+}
+
+fn Gallery.leaves_a_lent_machine_alone(self) {
+  loan = created(@lend(@loom))
+  whole = plan_of(@cora, @loom)
+  expect whole.int_at("borrowed.size") == 1 and whole.int_at("borrowed.0.id") == @parts["Y"]
+  expect are_empty(whole, ["moves", "blocked", "emptied"])
+  expect is_refusal(recall(@cora, @loom), 409, "nothing_missing")
+
+  stuck = plan_of(@cora, @lathe)
+  expect stuck.int_at("blocked.size") == 1 and stuck.int_at("blocked.0.id") == @parts["Y"]
+  expect stuck.json_at("blocked.0.found_in")
+    == `{"machine_id":1,"machine_name":"Loom","slot_name":"L5"}`
+  expect stuck.json_at("blocked") == @missing(@lathe)
+  expect are_empty(stuck, ["moves", "emptied", "borrowed"])
+  expect is_refusal(recall(@cora, @lathe), 409, "on_loan")
+  expect @cora.post("/loans/{loan}/return", "").status() == 200
+}
+
+fn Gallery.sends_a_displaced_part_home_if_it_can(self) {
+  @move([("A", "P2"), ("S", "T1"), ("Y", "L1"), ("B", "L3"), ("C", "L2")])
+  taken = plan_of(@cora, @loom)
+  @expect_moves(taken, [("A", "P2", "L1"), ("Y", "L1", "P2")])
+  expect are_empty(taken, ["blocked", "emptied", "borrowed"])
+
+  @move([("S", "Bench")])
+  free = plan_of(@cora, @loom)
+  @expect_moves(free, [("A", "P2", "L1"), ("Y", "L1", "T1")])
+  expect free.int_at("emptied.size") == 1 and free.text_at("emptied.0.slot_name") == "P2"
+}
+
+// Machine 4. Each of its slots holds a spare, and has its original on a shelf. test/two_servers.py
+// registers one by the routes, which would be slow here.
+const organ: Sql = """
+  with machine as (insert into machine (name) values ('Organ') returning id),
+    slots as (
+      insert into slot (machine_id, name, part_type)
+      select id, n, 'reed' from machine, generate_series(1, 251) n returning id)
+  insert into part (name, part_type, home_slot_id, slot_id, shelf)
+  select 'spare', 'reed', null, id, null from slots
+  union all select 'original', 'reed', id, null, 'Bench' from slots
+  """
+
+fn Gallery.files_up_to_500_moves(self) {
+  with db.Pool = db.new_pool(), db.Db = test_db.of_scene() { _ = db.execute(db.unchecked(organ)) }
+  plan = json.parse(plan_of(@cora, 4).body)
+  moves = plan.at("moves").items().list()
+  spares = moves.filter(move => move.at("part_name").text() == "spare")
+  expect moves.size == 502 and spares.size == 251
+  expect spares.all(move => move.at("to").at("shelf").text() == "Store")
+  expect is_refusal(recall(@cora, 4), 409, "too_many_moves")
+
+  to_bench = spares[..2].map(move => (move.at("part_id").int(), Place.shelf("Bench")))
+  expect @approve(created(museum.propose(@cora, to_bench))).status() == 200
+  filed = recall(@cora, 4)
+  expect filed.int_at("moves.size") == 500
+  expect @approve(created(filed)).status() == 200 and @lend(4).status() == 201
+}
+
+fn Gallery.judges_each_recall_afresh(self) {
+  (first, second) = (created(recall(@cora, @loom)), created(recall(@cora, @loom)))
+  expect first != second
+  replies = tasks.map_index(2, _ => @approve(first))
+  expect replies.any(reply => reply.status() == 200)
+  expect replies.any(reply => is_refusal(reply, 409, "swap_closed"))
+
+  @move([("C", "Bench")])
+  expect is_refusal(@approve(second), 409, "parts_missing")
+  expect @cora.post("/swaps/{second}/withdraw", "").status() == 200
+}
+
 // These are the ticket's cases, in order.
 test "a machine's originals are recalled" {
   with_server(() => {
-    gallery = new_gallery()
+    var gallery = new_gallery()
     gallery.shows_the_plan()
     gallery.refuses_bad_requests()
-    _ = gallery.files_it_once()
+    id = gallery.files_it_once()
+    gallery.approves_it_only_if_whole(id)
+    gallery.leaves_a_lent_machine_alone()
+    gallery.sends_a_displaced_part_home_if_it_can()
+    gallery.files_up_to_500_moves()
+    gallery.judges_each_recall_afresh()
   })
 }
 

@@ -14,6 +14,7 @@ import ./access {
 import ./fields { Name, Paging }
 import ./layout { Moves, Place }
 import ./moving
+import ./originals
 
 pub fn add_routes(edit router: http.Router<Bearer>) {
   router.read("GET /swaps", list_swaps)
@@ -152,8 +153,9 @@ spec fn are_same_moves(moves: Moves, list: [Move]) -> Bool {
   }
 }
 
-// Judges the moves by where the parts are now. If they can't all be made, the transaction is rolled
-// back, so the swap stays proposed and may be approved later.
+// Judges the moves by where the parts are now. If they can't all be made, or a recall would leave
+// its machine missing an original, the transaction is rolled back. The swap then stays proposed,
+// and may be approved later.
 fn approve(curator: Curator, edit tx: Tx, id: SwapId) -> Swap {
   // Parts only move once this swap has been marked approved, and the moves are all of its own.
   claim before moving.make_moves(_, _, made) {
@@ -176,6 +178,12 @@ fn approve(curator: Curator, edit tx: Tx, id: SwapId) -> Swap {
     where swap_id = {id}
     """)
   moving.make_moves(curator, edit tx, Map.of(swap.moves, move => (move.part_id, copy move.to)))
+
+  // A recall's moves may be days old, so it's judged by what they have just left behind.
+  if swap.summary.value.recall_of is some(machine) {
+    originals.check_none_missing(edit tx, machine)
+  }
+
   find(edit tx, swaps.read_only(), moves.read_only(), id)
 }
 
