@@ -1,4 +1,5 @@
 import ./layout { Part, Place, Slot }
+import ./plain_plan { Collection }
 
 // Slots 11 to 19 are in machine 1, which is being recalled, 21 to 29 in machine 2, and so on. One
 // that ends in 9 takes a belt, and the others a valve. Machine 4 is lent.
@@ -8,27 +9,45 @@ fn type_of(slot: Int) -> Text {
 
 fn place(slot: Int?) -> Place { slot.map(id => Place.slot(SlotId(id))) else :shelf("Store") }
 
+fn survey_of(collection: Collection, machine: Int) -> Survey {
+  // In reverse, since the plan mustn't depend on the order in which rows are loaded.
+  (parts, slots) = (collection.parts.reversed(), collection.slots.reversed())
+  Survey {
+    machine: MachineId(machine),
+    layout: Layout {
+      parts: Map.of(
+        parts,
+        part => (PartId(part.id), Part { part_type: part.kind, place: place(part.slot) }),
+      ),
+      slots: Map.of(
+        slots,
+        slot => (
+          SlotId(slot.id),
+          Slot { part_type: slot.takes, is_on_loan: collection.is_lent(slot.id) },
+        ),
+      ),
+    },
+    homes: Map.of_pairs(
+      parts.filter_map(part => part.home.map(home => (PartId(part.id), SlotId(home))))
+    ),
+    machines: Map.of(slots, slot => (SlotId(slot.id), MachineId(slot.machine))),
+  }
+}
+
 // Each part is its id, its home and its slot.
 fn plan_for(parts: [(Int, Int?, Int?)]) -> Plan {
-  var survey = Survey {
-    machine: MachineId(1),
-    layout: Layout { parts: Map(), slots: Map() },
-    homes: Map(),
-    machines: Map(),
+  collection = Collection {
+    slots: List.filled_by(50, id => plain_plan.Slot { id, machine: id / 10, takes: type_of(id) }),
+    parts: parts.map(((id, home, slot)) => plain_plan.Part {
+      id,
+      kind: type_of(home else slot else 0),
+      home,
+      slot,
+    }),
+    lent: [4],
   }
 
-  for id in 11..50 {
-    survey.layout.slots[SlotId(id)] = Slot { part_type: type_of(id), is_on_loan: id / 10 == 4 }
-    survey.machines[SlotId(id)] = MachineId(id / 10)
-  }
-
-  for (id, home, slot) in parts {
-    part_type = type_of(home else slot else 0)
-    survey.layout.parts[PartId(id)] = Part { part_type, place: place(slot) }
-    if home is some(slot_id) { survey.homes[PartId(id)] = SlotId(slot_id) }
-  }
-
-  survey.plan("Store")
+  survey_of(collection, 1).plan("Store")
 }
 
 // Each part that moves, in order, and its new slot.
@@ -69,4 +88,17 @@ test "the rest take the lowest vacated slots that they fit, in order of id" {
   plan = plan_for(originals + [(3, none, 11), (1, none, 14), (2, none, 13)])
   expect plan.steps()[..3] == [(1, 22), (2, 31), (3, none)]
   expect plan.emptied == [SlotId(29)]
+}
+
+test "plans agree with a plain model of the ticket" (seed: u32) {
+  collection = plain_plan.random_collection(seed)
+  for machine in 1..=plain_plan.machine_count {
+    plan = survey_of(collection, machine).plan("Store")
+    expect collection.plan(machine) == plain_plan.Plan {
+      moves: plan.steps(),
+      blocked: plan.blocked.map(id => id.value),
+      emptied: plan.emptied.map(id => id.value),
+      borrowed: plan.borrowed.map(id => id.value),
+    }
+  }
 }

@@ -3,9 +3,10 @@ import tasks
 import server/scenarios { Reply, TestClient, kill, start }
 import server/test_db
 import ./museum {
-  created, in_slot, is_refusal, new_machine, new_part, new_person, new_slot, place_of, plan_of,
-  recall, with_hall, with_server,
+  admin, created, in_slot, is_refusal, new_machine, new_part, new_person, new_slot, place_of,
+  plan_of, recall, with_hall, with_server,
 }
+import ./plain_plan { Collection }
 
 with scenarios
 
@@ -308,5 +309,47 @@ test "a recall is rejected or withdrawn like any swap, and stays a recall" {
     closed = hall.cora.post("/swaps/{id}/{action}", "")
     expect closed.text_at("status") == status and closed.int_at("recall_of") == hall.loom
     expect is_refusal(hall.approve(id), 409, "swap_closed")
+  })
+}
+
+fn register_all(collection: Collection) {
+  for machine in 1..=plain_plan.machine_count { expect new_machine("M{machine}") == machine }
+  for slot in collection.slots {
+    expect new_slot(slot.machine, "S{slot.id}", slot.takes) == slot.id
+  }
+
+  for part in collection.parts {
+    expect new_part(part.home, part.slot.map(in_slot) else :shelf("Bench"), part.kind) == part.id
+  }
+
+  for machine in collection.lent {
+    body = json.object().put("machine_id", machine).put("borrower", "Mill").finish()
+    _ = created(admin().post("/loans", body))
+  }
+}
+
+// The server plans from only some of the rows, and the model from all of them.
+test "in a scattered collection, each recall does just what the model and its plan said" {
+  set_time_limit(5m)
+  var collection = plain_plan.random_collection(u32(each(0..12)))
+  with_server(() => {
+    register_all(collection)
+    for machine in 1..=plain_plan.machine_count {
+      plan = collection.plan(machine)
+      expect plain_plan.plan_in(plan_of(admin(), machine)) == plan
+
+      filed = recall(admin(), machine)
+      if plan.refusal() is some(code) {
+        expect is_refusal(filed, 409, code)
+        continue
+      }
+
+      expect plain_plan.moves_in(filed) == plan.moves
+      expect admin().post("/swaps/{created(filed)}/approve", "").status() == 200
+      for (part, to) in plan.moves { collection.parts[part - 1].slot = to }
+      expect collection.missing(machine).is_empty()
+      expect test_db.rows("select slot_id from part order by id").map(row => row[0]?.to_int())
+        == collection.parts.map(part => part.slot)
+    }
   })
 }
