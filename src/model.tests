@@ -4,6 +4,7 @@ import json
 import random
 import server/scenarios { Reply }
 import ./museum { admin, in_slot }
+import ./plain_plan { Collection }
 
 with scenarios
 
@@ -42,6 +43,8 @@ type Action =
   | lend(Machine)
   | bring_back(Machine)
   | correct(Part, Slot?)
+  | file_recall(Machine)
+  | recall_now(Machine)
 
 type Actions = List<Action> where it.size <= 14
 
@@ -50,6 +53,7 @@ type Model {
   homes: List<List<Slot?>> = Part.all.map(part => [part.first_home]),  // All that each has had.
   loans: Map<Machine, Int> = Map(),
   waiting: List<(Int, List<Move>)> = [],
+  recalls: Map<Int, Machine> = Map(),  // The swaps that are recalls.
 }
 
 fn Model.home(self, part: Part) -> Slot? {
@@ -111,14 +115,22 @@ fn propose(moves: [Move]) -> Int? {
 fn Model.approve(edit self, id: Int, moves: [Move]) {
   var after = copy @places
   for (part, to) in moves { after[Int(part)] = to }
-  is_allowed = Slot.all.all(slot => {
+  is_possible = Slot.all.all(slot => {
     holders(after, slot).size <= 1
       and (not @loans.has(slot.machine) or holders(after, slot) == holders(@places, slot))
   })
 
-  expect admin().post("/swaps/{id}/approve", "").status() == if is_allowed { 200 } else { 409 }
+  leaves_missing = @recalls.get(id) is some(machine)
+    and @originals(machine).any(part => after[Int(part)]?.machine != machine)
+  is_allowed = is_possible and not leaves_missing
+
+  reply = admin().post("/swaps/{id}/approve", "")
+  expect reply.status() == if is_allowed { 200 } else { 409 }
+  expect museum.is_refusal(reply, 409, "parts_missing") == (is_possible and leaves_missing)
 
   swap = admin().get("/swaps/{id}")
+  expect swap.json_at("recall_of")
+    == (@recalls.get(id).map(recalled => "{recalled.id}") else "null")
   expect swap.text_at("status") == if is_allowed { "approved" } else { "proposed" }
   expect swap.int_at("moves.size") == moves.size
   for at, (part, to) in moves {
@@ -134,6 +146,39 @@ fn Model.approve(edit self, id: Int, moves: [Move]) {
 
 fn Model.swap_now(edit self, moves: [Move]) {
   if propose(moves) is some(id) { @approve(id, moves) }
+}
+
+fn Model.collection(self) -> Collection {
+  Collection {
+    slots: Slot.all.map(slot => plain_plan.Slot {
+      id: slot.id,
+      machine: slot.machine.id,
+      takes: slot.takes,
+    }),
+    parts: Part.all.map(part => plain_plan.Part {
+      id: part.id,
+      kind: part.kind,
+      home: @home(part)?.id,
+      slot: @places[Int(part)]?.id,
+    }),
+    lent: @loans.map((machine, _) => machine.id),
+  }
+}
+
+// Returns the swap's id and its moves, unless it's refused.
+fn Model.file_recall(edit self, machine: Machine) -> (Int, List<Move>)? {
+  plan = @collection().plan(machine.id)
+  expect plain_plan.plan_in(museum.plan_of(admin(), machine.id, "A")) == plan
+
+  reply = museum.recall(admin(), machine.id, "A")
+  if plan.refusal() is some(code) {
+    expect museum.is_refusal(reply, 409, code)
+    return none
+  }
+
+  id = museum.created(reply)
+  @recalls[id] = machine
+  (id, plan.moves.map(((part, to)) => (Part.all[part - 1], to.map(slot => Slot.all[slot - 1]))))
 }
 
 // Returns the status and the code of the first refusal that applies.
@@ -180,6 +225,11 @@ fn Model.take_action(edit self, action: Action) {
       @swap_now(@originals(machine).map(part => (part, @home(part))))
     }
     :correct(part, home) => @correct(part, home)
+    :file_recall(machine) => if @file_recall(machine) is some(filed) { @waiting.push(filed) }
+    :recall_now(machine) => if @file_recall(machine) is some((id, moves)) {
+      @approve(id, moves)
+      expect @missing(machine).is_empty()
+    }
     :lend(machine) => {
       body = json.object().put("machine_id", machine.id).put("borrower", "Mill").finish()
       reply = admin().post("/loans", body)
@@ -284,6 +334,28 @@ test "the server agrees with the model through a long day with corrections" {
     actions.push(random_action(edit rng))
     (part, home) = random_move(edit rng)
     actions.push(:correct(part, home))
+  }
+
+  play(actions)
+}
+
+// Recalls wait while parts are moved, homes are corrected and machines are lent.
+test "the server agrees with the model through a long day with recalls" {
+  set_time_limit(5m)
+  var rng = random.new(1873), actions = List<Action>()
+  for _ in 0..300 {
+    (part, slot) = random_move(edit rng)
+    machine = pick(edit rng, Machine.all)
+    actions.push(match rng.below(14) {
+      0 | 1 | 2 | 3 => :swap_now(Moves { first: (part, slot), second: none, third: none })
+      4 => :exchange(part, pick(edit rng, Part.all))
+      5 => :correct(part, slot)
+      6 => :lend(machine)
+      7 | 8 => :bring_back(machine)
+      9 => :recall_now(machine)
+      10 | 11 => :file_recall(machine)
+      else => :approve_oldest
+    })
   }
 
   play(actions)
