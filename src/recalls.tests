@@ -1,9 +1,9 @@
 import json
 import tasks
-import server/scenarios { Reply, TestClient, kill, start }
+import server/scenarios { Reply, TestClient, kill, start, wait }
 import server/test_db
 import ./museum {
-  admin, created, in_slot, is_refusal, new_machine, new_part, new_person, new_slot, place_of,
+  Hall, admin, created, in_slot, is_refusal, new_machine, new_part, new_person, new_slot, place_of,
   plan_of, recall, with_hall, with_server,
 }
 import ./plain_plan { Collection }
@@ -101,6 +101,12 @@ const loom_recall: List<Step> = [
 ]
 
 fn all_parts() -> List<List<Text?>> { test_db.rows("select * from part order by id") }
+
+fn run_sql(statement: Sql) {
+  with db.Pool = db.new_pool(), db.Db = test_db.of_scene() {
+    _ = db.execute(db.unchecked(statement))
+  }
+}
 
 fn swaps_saved() -> Int { test_db.rows("select id from swap").size }
 
@@ -222,7 +228,7 @@ const organ: Sql = """
   """
 
 fn Gallery.files_up_to_500_moves(self) {
-  with db.Pool = db.new_pool(), db.Db = test_db.of_scene() { _ = db.execute(db.unchecked(organ)) }
+  run_sql(organ)
   plan = json.parse(plan_of(@cora, 4).body)
   moves = plan.at("moves").items().list()
   spares = moves.filter(move => move.at("part_name").text() == "spare")
@@ -351,5 +357,142 @@ test "in a scattered collection, each recall does just what the model and its pl
       expect test_db.rows("select slot_id from part order by id").map(row => row[0]?.to_int())
         == collection.parts.map(part => part.slot)
     }
+  })
+}
+
+// Files a recall of the loom, which would fetch a second original from a shelf.
+fn file_for_loom(hall: Hall) -> Int {
+  _ = new_part(new_slot(hall.loom, "bypass"), :shelf("B"))
+  created(recall(hall.cora, hall.loom))
+}
+
+// Postgres notices more conflicts among rows that are stored close together. These come between the
+// recall's rows and its rival's, as they would in use.
+const many_rows: [Sql] = [
+  "insert into machine (name) select 'Organ ' || n from generate_series(1, 1000) n",
+  """
+    insert into slot (machine_id, name, part_type)
+    select id, n, 'reed' from machine, generate_series(1, 2) n where id > 2
+    """,
+  """
+    insert into part (name, part_type, home_slot_id, slot_id)
+    select name, 'reed', id, id from slot where part_type = 'reed'
+    """,
+  """
+    with added as (
+      insert into swap (note, proposed_by) select '', 3 from generate_series(1, 2000) returning id)
+    insert into swap_move (swap_id, position, part_id, to_shelf) select id, 0, 9, 'B' from added
+    """,
+  "analyze machine, slot, part, swap, swap_move",
+]
+
+// An approval that's sent meanwhile begins, and then waits.
+fn hold_up_approval(swap: Int, time: Duration) {
+  with db.Pool = db.new_pool(), db.Db = test_db.of_scene() {
+    db.transaction_no_retry(tx => {
+      _ = tx.execute_and_count(
+        db.unchecked("select 1 from swap_move where swap_id = {swap} for update")
+      )
+      wait(time)
+    })
+  }
+}
+
+test "a recall isn't approved if its machine lost an original after the approval began" {
+  with_hall(hall => {
+    id = file_for_loom(hall)
+    for statement in many_rows { run_sql(statement) }
+    (drain, vent) = (new_slot(hall.loom, "drain"), new_slot(hall.loom, "vent"))
+    (valve, spare) = (new_part(vent, in_slot(vent)), new_part(none, :shelf("A")))
+
+    // None of these touches a part or a slot that the recall names.
+    rival = each("swap", "registration", "correction")
+    (_, approval, _) = tasks.all(
+      () => hold_up_approval(id, 1500ms),
+      () => {
+        wait(500ms)
+        hall.approve(id)
+      },
+      () => {
+        wait(1s)
+        match rival {
+          "swap" => expect hall.swap([(valve, :shelf("B"))]).status() == 200
+          "registration" => _ = new_part(drain, :shelf("B"))
+          else => _ = created(museum.correct(hall.cora, spare, drain))
+        }
+
+        expect hall.cora.get("/swaps/{id}").text_at("status") == "proposed"
+      },
+    )
+
+    expect is_refusal(approval, 409, "parts_missing")
+  })
+}
+
+test "when a recall's approval races a loan of the machine that has its part, only one gets it" {
+  with_hall(hall => {
+    bypass = in_slot(new_slot(hall.press, "bypass"))
+    expect hall.swap([(hall.loom_valve, bypass)]).status() == 200
+    id = created(recall(hall.cora, hall.loom))
+    (approval, as_lent) = simulate(
+      only: [],
+      () => tasks.all(
+        () => hall.approve(id),
+        () => {
+          _ = created(hall.lend(hall.press))
+          place_of(hall.loom_valve)
+        },
+      ),
+    )
+
+    expect place_of(hall.loom_valve) == as_lent
+    if approval.status() == 200 {
+      expect as_lent == in_slot(hall.loom_slot)
+    } else {
+      expect is_refusal(approval, 409, "on_loan") and as_lent == bypass
+    }
+  })
+}
+
+test "a recall that's filed during a swap has the plan from before that, or from after it" {
+  with_hall(hall => {
+    expect hall.swap([(hall.loom_valve, :shelf("B"))]).status() == 200
+    id = hall.propose([(hall.spare, in_slot(hall.loom_slot))])
+    (filed, approval) = simulate(
+      only: [],
+      () => tasks.all(() => recall(hall.cora, hall.loom), () => hall.approve(id)),
+    )
+
+    before: List<(Int, Int?)> = [(hall.loom_valve, hall.loom_slot)]
+    after: List<(Int, Int?)> = [(hall.spare, none), (hall.loom_valve, hall.loom_slot)]
+    expect approval.status() == 200
+    expect plain_plan.moves_in(filed) == before or plain_plan.moves_in(filed) == after
+  })
+}
+
+test "whatever fails while a recall is filed, a retry leaves just one, with its moves" {
+  set_time_limit(5m)
+  with_hall(hall => {
+    part = new_part(new_slot(hall.loom, "bypass"), :shelf("B"))
+    cora = hall.cora.with_header("idempotency-key", "k")
+    reply = simulate(() => recall(cora, hall.loom))
+
+    id = created(recall(cora, hall.loom))
+    if reply.end is :status(201) { expect reply.int_at("id") == id }
+    expect test_db.rows(
+      "select id, recall_of, part_id from swap left join swap_move on swap_id = id"
+    ) == [[some("{id}"), some("{hall.loom}"), some("{part}")]]
+  })
+}
+
+test "whatever fails, a recall that would leave an original missing moves nothing" {
+  set_time_limit(5m)
+  with_hall(hall => {
+    id = file_for_loom(hall)
+    expect hall.swap([(hall.loom_valve, :shelf("B"))]).status() == 200
+    before = all_parts()
+    reply = simulate(() => hall.approve(id))
+    expect reply.end is not :status(200)
+    expect all_parts() == before and hall.cora.get("/swaps/{id}").text_at("status") == "proposed"
   })
 }
