@@ -17,8 +17,11 @@ import ./planning { Plan, Survey }
 import ./swaps { MoveList, NewMove, Proposal, Swap }
 
 pub fn add_routes(edit router: http.Router<Bearer>) {
-  router.query("GET /machines/:id/recall", show_plan)
-  router.change("POST /machines/:id/recall", file_recall)
+  // A plan is worked out whole, however large the machine is.
+  router.with(http.Options { cpu: 2s }, group => {
+    group.query("GET /machines/:id/recall", show_plan)
+    group.change("POST /machines/:id/recall", file_recall)
+  })
 }
 
 data NamedSlot is Json, Row {

@@ -1,12 +1,14 @@
 #!/usr/bin/env python3
-"""Runs two copies of the built server on one database. Sends the largest swap and the longest
-reason that are allowed, and has curators on both copies fight over the same parts, homes and loans."""
+"""Runs two copies of the built server on one database. Sends the largest swap, the largest
+recall and the longest reason that are allowed, and has curators on both copies fight over the same
+parts, homes and loans."""
 import json
 import os
 import random
 import subprocess
 import time
 import urllib.error
+import urllib.parse
 import urllib.request
 from concurrent.futures import ThreadPoolExecutor
 
@@ -130,6 +132,34 @@ def largest_swap():
     assert lend(machine)[0] == 201
 
 
+def largest_recall():
+    """Each slot holds a spare, and has its original on a shelf. Every text is at its longest."""
+    label, note = "\U0001F527" * 200, "\U0001F527" * 2000
+    machine = ok("POST", "/machines", {"name": label})["id"]
+    reed, spares = {"name": label, "part_type": "reed"}, []
+    for n in range(MOST_MOVES // 2 + 1):
+        slot = ok("POST", f"/machines/{machine}/slots", {**reed, "name": f"reed {n}"})["id"]
+        spares.append(ok("POST", "/parts", {**reed, "home_slot_id": None, "place": {"slot": slot}}))
+        ok("POST", "/parts", {**reed, "home_slot_id": slot, "place": {"shelf": "Bench"}})
+
+    path, body = f"/machines/{machine}/recall", {"shelf": label, "note": note}
+    query = urllib.parse.urlencode({"shelf": label})
+    assert len(ok("GET", f"{path}?{query}")["moves"]) == MOST_MOVES + 2
+    assert call("POST", path, body)[1]["code"] == "too_many_moves"
+    assert swap([spare["id"] for spare in spares[:2]], [{"shelf": "Bench"}] * 2)[0] == 200
+
+    plan, filed = ok("GET", f"{path}?{query}"), ok("POST", path, body, PORTS[1])
+    assert len(plan["moves"]) == MOST_MOVES and filed["note"] == note
+    with ThreadPoolExecutor(2) as pool:
+        approve = f"/swaps/{filed['id']}/approve"
+        replies = pool.map(lambda port: call("POST", approve, port=port), PORTS)
+        (won, made), (lost, refusal) = sorted(replies, key=lambda reply: reply[0])
+    assert (won, lost, refusal["code"]) == (200, 409, "swap_closed")
+    shown = [{field: move[field] for field in ("part_id", "from", "to")} for move in plan["moves"]]
+    assert made["moves"] == shown
+    assert lend(machine)[0] == 201
+
+
 def contention():
     """Each swap sends both machines' parts home, or to each other's homes."""
     loom, loom_slots, loom_parts = new_machine("Loom", 2)
@@ -174,6 +204,7 @@ try:
         wait_until_up(port)
     contention()
     largest_swap()
+    largest_recall()
     longest_record()
     loans_race_corrections()
 finally:
