@@ -37,7 +37,7 @@ pub type Obstacle =
 // ## The rules
 
 // Every part that's moved exists, and goes to a shelf or to a slot of its type.
-spec fn Layout.all_fit(self, moves: Moves) -> Bool {
+pub spec fn Layout.all_fit(self, moves: Moves) -> Bool {
   every id, to in moves {
     @parts.get(id) is some(part) and match to {
       :slot(slot_id) => @slots.get(slot_id) is some(slot) and slot.part_type == part.part_type
@@ -47,7 +47,7 @@ spec fn Layout.all_fit(self, moves: Moves) -> Bool {
 }
 
 // Once the moves are made, no slot holds two parts, whether or not they were moved.
-spec fn Layout.leaves_no_slot_shared(self, moves: Moves) -> Bool {
+pub spec fn Layout.leaves_no_slot_shared(self, moves: Moves) -> Bool {
   every a, first in @parts {
     every b, second in @parts {
       if a != b and (moves.get(a) else first.place) is :slot(slot_id) {
@@ -58,7 +58,7 @@ spec fn Layout.leaves_no_slot_shared(self, moves: Moves) -> Bool {
 }
 
 // Each slot of a lent machine holds just what it did before.
-spec fn Layout.leaves_loans_alone(self, moves: Moves) -> Bool {
+pub spec fn Layout.leaves_loans_alone(self, moves: Moves) -> Bool {
   every slot_id, slot in @slots {
     every id, part in @parts {
       if slot.is_on_loan {

@@ -29,6 +29,9 @@ claim never uses moving.save_places except [moving.make_moves]
 // A part only moves when a swap is approved, or to its first place when it's registered.
 claim never uses moving.make_moves except [swaps.approve, parts.add_part]
 
+// A swap is only filed as it was proposed, or as a recall's plan.
+claim never uses swaps.file except [swaps.propose, recalls.file_recall]
+
 // A correction is only saved by the route that judges it.
 claim never uses corrections.save except [corrections.correct_home]
 

@@ -93,7 +93,9 @@ test "the rest take the lowest vacated slots that they fit, in order of id" {
 test "plans agree with a plain model of the ticket" (seed: u32) {
   collection = plain_plan.random_collection(seed)
   for machine in 1..=plain_plan.machine_count {
-    plan = survey_of(collection, machine).plan("Store")
+    survey = survey_of(collection, machine)
+    claim survey.is_sound()  // So the claims that assume this cover real collections.
+    plan = survey.plan("Store")
     expect collection.plan(machine) == plain_plan.Plan {
       moves: plan.steps(),
       blocked: plan.blocked.map(id => id.value),

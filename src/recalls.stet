@@ -126,6 +126,19 @@ fn show_plan(_: Curator, edit tx: Tx, id: MachineId, query: PlanQuery) -> ShownP
 data NewRecall is Json { shelf: Label, note: Note = "" }
 
 fn file_recall(curator: Curator, edit tx: Tx, id: MachineId, new: NewRecall) -> Created<Swap> {
+  // It files just the moves of a fresh plan for this machine and shelf, as this machine's recall.
+  claim before swaps.file(_, _, filed, recalled) {
+    recalled == id
+      and last load_stock(_, loaded) returned stock
+      and loaded == id
+      and last Survey.plan(survey, shelf) returned planned
+      and identical(survey, stock.survey)
+      and shelf == new.shelf
+      and planned.blocked.is_empty()
+      and filed.moves.map(move => (move.part_id, move.to))
+        == planned.moves.map((part, to) => (part, to))
+  }
+
   plan = load_stock(edit tx, id).survey.plan(new.shelf)
   proposal = Proposal { note: new.note, moves: moves_to_file(plan) }
   Created(swaps.file(curator.as_member(), edit tx, proposal, recall_of: id))
@@ -133,6 +146,8 @@ fn file_recall(curator: Curator, edit tx: Tx, id: MachineId, new: NewRecall) -> 
 
 // Fails with the first refusal that applies. Callers rely on their order.
 fn moves_to_file(plan: Plan) -> MoveList {
+  claim succeeds == (plan.blocked.is_empty() and 1 <= plan.moves.size <= 500)
+
   if plan.moves.is_empty() and plan.blocked.is_empty() {
     fail error.conflict("the machine has all of its original parts", code: "nothing_missing")
   }

@@ -94,6 +94,10 @@ pub type MoveList = List<NewMove> where 1 <= it.size <= 500, "must have 1 to 500
 pub data Proposal is Json { note: Note = "", moves: MoveList }
 
 fn propose(member: Member, edit tx: Tx, new: Proposal) -> Created<Swap> {
+  // It files what was sent, and never as a recall.
+  claim before file(_, _, filed, recalled) { identical(filed, new) and recalled is none }
+  claim if succeeds { file returned _ }
+
   Created(file(member, edit tx, new, recall_of: none))
 }
 
@@ -167,6 +171,19 @@ fn approve(curator: Curator, edit tx: Tx, id: SwapId) -> Swap {
 
   // An approval doesn't succeed unless the moves were made.
   claim if succeeds { moving.make_moves returned _ }
+
+  // Nor does a recall's, unless its machine is found whole after them. No other swap is held to
+  // that.
+  claim if succeeds {
+    originals.check_none_missing returned _
+      or any find(id: found) returned swap { found == id and swap.summary.value.recall_of is none }
+  }
+
+  claim before originals.check_none_missing(_, machine) {
+    moving.make_moves returned _
+      and last find returned swap
+      and swap.summary.value.recall_of == machine
+  }
 
   (swaps, moves) = (access.swaps_for(curator), access.moves_for(curator))
   swap = find(edit tx, swaps.read_only(), moves.read_only(), id)
