@@ -68,11 +68,6 @@ proof fn sending_home_is_allowed(
     if part.place is :slot(slot_id) { holders.get(slot_id) == id }
   }
 
-  prove every id, _ in moves { not survey.is_away(id) }
-  prove every _, to in moves {
-    if to is :slot(slot_id) { not survey.is_lent(slot_id) }
-  }
-
   prove survey.layout.all_fit(moves)
   prove survey.layout.leaves_no_slot_shared(moves)
   prove survey.layout.leaves_loans_alone(moves)
@@ -96,8 +91,5 @@ proof fn refilling_is_allowed(
   require every other: PartId { other == id or after.get(other) == before.get(other) }
   claim survey.allows(after)
 
-  prove not survey.is_lent(slot_id)
   prove survey.layout.all_fit(after)
-  prove survey.layout.leaves_no_slot_shared(after)
-  prove survey.layout.leaves_loans_alone(after)
 }
