@@ -26,6 +26,12 @@ The admin adds people and hands out their tokens. Here a volunteer takes the loo
     api $CORA GET /machines/1/missing
     api $CORA POST /loans '{"machine_id": 1, "borrower": "The Old Mill"}'    # 409, parts_missing
 
+To get the loom ready, a curator looks at the plan for recalling its originals, files that as a swap, and approves it. Displaced parts that have nowhere better to go are sent to the named shelf:
+
+    api $CORA GET '/machines/1/recall?shelf=Store'
+    api $CORA POST /machines/1/recall '{"shelf": "Store", "note": "For the Mill"}'
+    api $CORA POST /swaps/2/approve
+
 If that valve was never the loom's, a curator corrects its home, on the record:
 
     api $CORA POST /parts/1/corrections '{"home_slot_id": null, "reason": "It is a spare."}'
@@ -44,12 +50,14 @@ A curator may do all that a volunteer may, and the admin all that a curator may.
 | `GET /machines/:id/slots` | volunteer | Each has its `part_id` and its `original_part_id` |
 | `POST /machines/:id/slots` | curator | `name`, `part_type` |
 | `GET /machines/:id/missing` | curator | Its originals that aren't in it. Each has its `place`, and `found_in` names the machine and slot that have it |
+| `GET /machines/:id/recall?shelf=LABEL` | curator | The plan for bringing its missing originals back (see Recalls). It changes nothing |
+| `POST /machines/:id/recall` | curator | `shelf`, and an optional `note`. Files a fresh plan's moves as the caller's proposal, if there are at most 500 |
 | `GET /parts`, `GET /parts/:id` | volunteer | Filter by `part_type`, `shelf`, or the `machine_id` that they're in |
 | `POST /parts` | curator | `name`, `part_type`, `place`, and `home_slot_id`, which is null for a spare |
 | `POST /parts/:id/corrections` | curator | `home_slot_id`, which is its true home or null for a spare, and a `reason`. It moves no part |
 | `GET /parts/:id/corrections` | curator | Oldest first. Each has its `id`, `part_id`, `old_home_slot_id`, `new_home_slot_id`, `reason`, `corrected_by` and `corrected_at` |
 | `POST /swaps` | volunteer | `moves`, each a `part_id` and the place that it goes `to`, and an optional `note` |
-| `GET /swaps`, `GET /swaps/:id` | volunteer | Their own swaps, or all of them for a curator. Filter by `status`: `proposed`, `approved`, `rejected` or `withdrawn` |
+| `GET /swaps`, `GET /swaps/:id` | volunteer | Their own swaps, or all of them for a curator. Filter by `status`: `proposed`, `approved`, `rejected` or `withdrawn`. Each has a `recall_of`, which is a recall's machine, and otherwise null |
 | `POST /swaps/:id/approve` | curator | Makes all of the moves at once, and records where each part came `from` |
 | `POST /swaps/:id/reject` | curator | |
 | `POST /swaps/:id/withdraw` | its proposer | |
@@ -62,17 +70,32 @@ A list is `{"items": […], "next": …}`, with up to 200 items, and no `next` o
 
 A refusal is `{"error": "…"}`, and these have a `code` too:
 - **422, wrong in itself:** `unknown_part`, `unknown_slot`, `wrong_type`, `part_named_twice`, `slot_named_twice`.
-- **409, in conflict with how things stand:** `slot_taken`, `on_loan`, `parts_missing`, `swap_closed`, `loan_ended`, `home_taken`, `same_home`, `name_taken`.
+- **409, in conflict with how things stand:** `slot_taken`, `on_loan`, `parts_missing`, `swap_closed`, `loan_ended`, `home_taken`, `same_home`, `name_taken`, `nothing_missing`, `too_many_moves`.
+
+## Recalls
+A plan sends each missing original to its home slot, and finds a place for each part that's in the way. NOTES.md has the rules. It has four lists, which are plain arrays with no pages, in order of part id, or slot id for `emptied`:
+- `moves`: each has a `part_id`, `part_name`, `from`, `to`, `from_in` and `to_in`. The last two name the machine and slot as `found_in` does, and are null for a shelf.
+- `blocked`: missing originals that are in a lent machine and stay there, as the missing list shows them.
+- `emptied`: slots that hold a part now and would be left empty, each with its `slot_id`, `slot_name`, `machine_id` and `machine_name`.
+- `borrowed`: other machines' originals that would still be in this one, as `GET /parts` shows them.
+
+Filing is refused with `nothing_missing` if the machine is whole, `on_loan` if an original is blocked, and `too_many_moves` if the plan has **over 500 moves**. For so large a job, make some of the moves by a plain swap first.
+
+A filed recall is a swap like any other, and its moves are never worked out again. If they're possible but would leave its machine missing an original, approval gets 409 `parts_missing`. Nothing moves, and it stays proposed.
 
 ## What's proved, checked and tested
-**Proved,** by the claims in src/layout.stet, moving.stet, swaps.stet, parts.stet, corrections.stet and main.stet:
+**Proved,** by the claims in src/layout.stet, moving.stet, swaps.stet, parts.stet, corrections.stet, planning.stet, recalls.stet and main.stet:
 - Given the parts and slots that were loaded, moves are judged possible exactly when each part exists and fits where it goes, no slot ends up with two parts, and every slot of a lent machine holds what it did before.
 - A proposal only succeeds if all of the moves that were sent have passed a check. Given the parts and slots that were loaded, they pass exactly when each part exists and fits, and no two are sent to one slot.
 - Only three functions take the part table for writing. One adds a loose part, one saves a correction, and the third saves moves. That one is only called once the layout has been loaded for those very moves and they've been judged possible, and then it always is.
 - Moves are only made by an approval or a registration. An approval first marks the swap approved, and then makes all of the moves that it read for that swap and no others. A registration moves only the new part, to the place that was given. Neither succeeds without saving its moves.
 - Given the part and the homes that were loaded, a correction is allowed exactly when it changes the home, the new home (if any) exists, fits and is free, and neither home is in a lent machine. It's saved only then, and then it always is, once, with the part, the home and the reason that were sent.
+- Given the parts and slots that were loaded, a plan never moves another machine's original out of that machine. It leaves each of its own machine's originals in that machine, apart from those that it lists as blocked, which are exactly the ones in another, lent machine.
+- If those rows keep the database's rules, a plan's moves are judged possible on them, so none is into, out of or within a lent machine.
+- Filing a recall proposes just the moves of a fresh plan for that machine and shelf, in order, and only if nothing is blocked. `POST /swaps` never files a recall.
+- A recall's approval only succeeds if its machine passed the check for missing originals after the moves were made. No other swap gets that check.
 
-The proofs stop at the SQL. They know which functions are called, in what order and with what values, but not which rows a statement reads or writes. So loading the right rows, saving a proposal or its moves, adding a part loose, and that saving a correction changes the home and moves nothing are only tested. So is which refusal a correction gets. Nothing is proved about the routes that lend and return a machine, whose rules the database checks. They also trust src/access.stet to hand out the part table for writing by `parts_for` alone.
+The proofs stop at the SQL. They know which functions are called, in what order and with what values, but not which rows a statement reads or writes. So loading the right rows, saving a proposal or its moves, adding a part loose, and that saving a correction changes the home and moves nothing are only tested. So are which refusal a correction or a filing gets, and the count of missing originals. Nothing is proved about the routes that lend and return a machine, whose rules the database checks. They also trust src/access.stet to hand out the part table for writing by `parts_for` alone.
 
 **Checked by the database at run time,** on each insert, update and delete, whichever program sends it (src/database.stet). A test tries to break each of these with plain SQL:
 - A part is on a shelf or in one slot that it fits, and no slot holds two. It's never deleted.
@@ -80,18 +103,20 @@ The proofs stop at the SQL. They know which functions are called, in what order 
 - A home only changes along with a new correction of that part, from that home to the new one. No correction is saved without its change, or ever edited or deleted.
 - A lent machine has all of its original parts in it, and is on only one loan. No part enters it, leaves it or moves inside it, and no correction gives it an original or takes one away.
 - A swap only becomes approved if, at that commit, each of its parts is where it was sent.
+- A recall only becomes approved if, at that commit, its machine has all of its originals in it. A swap's `recall_of` never changes.
 - A swap is closed once and never deleted. Its moves are never deleted, and none is added once it's closed. A move is only edited to record where its part came from, once, at approval.
 - A loan is never deleted, and is only edited to end it, once.
 - No account, machine, slot, part, swap, loan or correction is deleted or given another id.
 - Whoever is named as approving or rejecting a swap, lending a machine or correcting a home is a curator or the admin. Whoever is named as withdrawing a swap proposed it.
 
-The database doesn't know who is really calling, whether the recorded origin is true, or that a part which moves has a swap. So another program could move a part that isn't in a lent machine, change a loose spare's type, or add a move to a swap that's still proposed. It could also save a shelf's label that's blank or too long, and any request that reads that row then gets a 500.
+The database doesn't know who is really calling, whether the recorded origin is true, or that a part which moves has a swap. So another program could move a part that isn't in a lent machine, change a loose spare's type, call a new swap a recall, or add a move to a swap that's still proposed. It could also save a shelf's label that's blank or too long, and any request that reads that row then gets a 500.
 
 **Only tested:**
 - *Who may do what.* Every route, including any that's added later, is tried as a volunteer against others' swaps and the curators' routes.
 - *That a revoked token stops working, even for a request that's on its way.* Each kind of caller is tried with its token revoked or replaced halfway through a request. package.stet stops a route from taking one of the library's callers, which wouldn't notice.
 - *What stays private.* A scene is played with two different borrowers, another with two different proposals, and a third with two reasons for a correction, and an outsider's replies have to be identical. A plain test checks that a token isn't logged, shown again or stored with its account.
 - *The list of missing parts, each swap's record, each part's list of corrections, and that valid requests are accepted.* Generated days at the museum are compared with a plain model of the spec, and a search looks for requests that get a 500.
-- *That a swap is whole or untouched, and judged as of its approval,* which rests on its being one serializable transaction. `stet test --thorough` tries every single fault that the simulator has, such as a crash or a lost reply, during an approval, a loan, a return, a registration and a correction. It doesn't try every pair of faults.
-- *Races* between approvals, withdrawals, loans, returns, registrations and corrections, in about 16 orders each, and between two real servers on one database.
-- *That a database from before corrections opens,* and its homes can then be corrected.
+- *Which parts a plan moves, where it sends the displaced ones, its order, and its `emptied` and `borrowed` lists.* Plans for generated collections are compared with a plain model of the rules, and on the server they're then filed and approved, and have to do just what they showed.
+- *That a swap is whole or untouched, and judged as of its approval,* which rests on its being one serializable transaction. `stet test --thorough` tries every single fault that the simulator has, such as a crash or a lost reply, during an approval, a loan, a return, a registration, a correction and the filing of a recall. It doesn't try every pair of faults.
+- *Races* between approvals, withdrawals, loans, returns, registrations, corrections and recalls, in about 16 orders each, and between two real servers on one database. A recall's approval is also held up while a swap, a registration or a correction leaves its machine short.
+- *That a database from before corrections opens,* and its homes can then be corrected. One from before recalls opens too, and none of its swaps is a recall.
