@@ -1,7 +1,7 @@
 # Notes
 
 ## Open questions about the spec
-- **Should an old recall be refused if it would now strip another machine?** A plan never takes another machine's original out of that machine. But a recall's moves are fixed when it's filed, and approval takes each part from wherever it is then. So if a displaced part has since gone home, approval takes it out again. We allow that, since the ticket only has approval look at the recall's own machine. The alternative is another 409, after which the curator files afresh.
+- **May a volunteer read why someone else's swap moved a part?** The ticket gives a history's `swap_id`, `note` and `proposed_by` to anyone who's signed in. But rule 9 says that only curators learn what someone else has proposed, and the ticket doesn't lift it. A recall's note may also name a borrower, as in "For the Mill". So a volunteer sees every move, with its places and time, but those three are null unless the swap is their own. The alternative is to exempt approved swaps from rule 9, which would also show the notes that were written while they were private.
 
 ## What must always hold
 1. Every part is in exactly one place: on a shelf, or in one slot that it fits.
@@ -20,6 +20,8 @@
 14. If nothing changes between the plan, the filing and the approval, then a recall that was filed is approved, and does exactly what the plan showed.
 15. A plan never takes another machine's original out of that machine, and never moves a part into, out of or within a lent one.
 16. Whether a swap is a recall, and of which machine, never changes. Only filing a recall makes one.
+17. A part's history has each move that was made exactly once, and no others.
+18. A history has no gaps: each entry starts where the one before it ended, and the last ends where the part is now.
 
 ## Other rules
 - An original is "back in" its machine if it's in any of that machine's slots. If two of its own valves have changed places, neither is missing.
@@ -49,6 +51,10 @@
 - A plan is shown whole, even if it has too many moves to be filed.
 - Filing a recall works its plan out afresh, and is refused for the first of these: bad input, an unknown machine, `nothing_missing`, `on_loan` if an original is blocked, and `too_many_moves`.
 - A recall is a swap, and its moves are never worked out again. Its approval is refused as any swap's is, and only then with `parts_missing` if its machine would still miss an original.
+- An old recall may take a displaced part out of the home that it has since gone back to. That machine's missing list shows it.
+- A history lists the moves of approved swaps, including recalls. A move to where the part already was isn't listed, and nor is a registration or a correction.
+- A history is in the order in which the moves were made. Its `moved_at` is the swap's `closed_at`, which can tie or run backward if approvals overlap or the clock is set back.
+- Moves from before histories were kept have no recorded order. They go by `closed_at` and then by swap, unless that would leave a gap. Then they're put in an order that leaves none, working back from where the part is and trying the latest move first.
 - Only registered parts count. A machine with empty slots, or with no registered originals, can be lent.
 - No original can be registered for a machine while it's on loan. A slot can be, and stays empty until the machine returns.
 - Machines' names are unique, and so are the names of one machine's slots, going by their exact spelling. Parts' and people's needn't be.
