@@ -340,5 +340,52 @@ pub Migrations is db.Schema {
             where here.id = part.slot_id and here.machine_id = new.recall_of))
         """,
     ).ignorable(),
+
+    // Each move that took a part somewhere else has a number, which orders that part's history.
+    // `closed_at` can't, since it's only what the clock said as the approval began.
+    db.step(
+      "create_made_move",
+      """
+        create table made_move (
+          part_id bigint not null,
+          number bigserial,
+          swap_id bigint not null,
+          primary key (part_id, number),
+          constraint move_is_made_once unique (swap_id, part_id))
+        """,
+    ).ignorable(),
+
+    // The database numbers moves itself, so an older build's approvals count too. It does so at the
+    // commit, while the approval has the part's row locked, so no later move gets a lower number.
+    db.step(
+      "number_new_moves",
+      """
+        create function number_move() returns trigger language plpgsql as $$
+        begin
+          insert into made_move (part_id, swap_id) values (new.part_id, new.swap_id);
+          return null;
+        end $$;
+        create constraint trigger number_move after update on swap_move
+        deferrable initially deferred for each row
+        when (
+          old.from_slot_id is null and old.from_shelf is null
+          and (new.from_slot_id is not null or new.from_shelf is not null)
+          and (new.from_slot_id, new.from_shelf) is distinct from (new.to_slot_id, new.to_shelf))
+        execute function number_move()
+        """,
+    ).ignorable(),
+    db_rules.on_insert(
+      "numbered_move_was_made",
+      "made_move",
+      """
+        exists (
+          select 1 from swap_move
+          where swap_id = new.swap_id and part_id = new.part_id
+            and (from_slot_id is not null or from_shelf is not null)
+            and (from_slot_id, from_shelf) is distinct from (to_slot_id, to_shelf))
+        """,
+    ).ignorable(),
+    db_rules.on_update("made_move_is_final", "made_move", "false").ignorable(),
+    db_rules.on_delete("made_move_is_never_forgotten", "made_move", "false").ignorable(),
   ]
 }

@@ -405,6 +405,40 @@ test "a database from before recalls opens, and none of its swaps is one" {
   })
 }
 
+fn numbered_parts() -> List<Int?> {
+  test_db.rows("select part_id from made_move order by part_id").map(row => row[0]?.to_int())
+}
+
+test "whichever program approves a swap, its moves are numbered, once and for good" {
+  museum.with_rows([collection, proposal], () => {
+    expect numbered_parts().is_empty()
+    approve()
+    expect numbered_parts() == [some(1), some(3)]
+
+    expect_refused("move_is_made_once", ["insert into made_move (part_id, swap_id) values (1, 1)"])
+    expect_refused("made_move_is_final", ["update made_move set number = number + 9"])
+    expect_refused("made_move_is_never_forgotten", ["delete from made_move"])
+  })
+}
+
+test "a move has no number if it wasn't made, or left its part where it was" {
+  museum.with_rows([collection, proposal], () => {
+    status = each("proposed", "rejected", "approved")
+    if status == "rejected" { expect refusal([mark_rejected]) is none }
+    if status == "approved" {
+      expect refusal([shelve_valve, fit_spare]) is none
+      approve()
+    }
+
+    expect numbered_parts().is_empty()
+    for part in [1, 3] {
+      expect_refused("numbered_move_was_made", [
+        "insert into made_move (part_id, swap_id) values ({part}, 1)",
+      ])
+    }
+  })
+}
+
 // Nothing refers to these, so no foreign key protects them.
 const unused_rows: Sql = """
   insert into account (id, name, role) values (9, 'Vic', 'volunteer');
