@@ -295,3 +295,49 @@ pub fn visible_moves(caller: MaybeCurator) -> sql.Rows<SwapMoves> {
   if caller.curator is some(curator) { return moves_for(curator).read_only() }
   SwapMoves.under(Swaps.as_parents(caller.member.by.owner())).readable()
 }
+
+// ## Histories
+// Anyone who's signed in may know where a part has been, and when. Which swap moved it, who
+// proposed that and why are only for those who may see the swap.
+
+type MadeMoves {}
+
+MadeMoves is tables.Shared { name = "made_move" }
+
+// All that a history reads of other people's swaps and their moves.
+data Approval is Row { id: SwapId, closed_at: Moment? }
+
+data MoveEnds is Row {
+  swap_id: SwapId,
+  part_id: PartId,
+  from_slot_id: SlotId?,
+  from_shelf: Name?,
+  to_slot_id: SlotId?,
+  to_shelf: Name?,
+}
+
+pub data MadeMove is Row {
+  number: Int,
+  from_slot_id: SlotId?,
+  from_shelf: Name?,
+  to_slot_id: SlotId?,
+  to_shelf: Name?,
+  moved_at: Moment?,
+  swap_id: SwapId?,
+  note: Text?,
+  proposed_by: AccountId?,
+}
+
+pub fn made_moves(caller: MaybeCurator, part: PartId) -> sql.Rows<MadeMove> {
+  approvals = Swaps.whole().any_owner_read<Approval>("status = 'approved'")
+  moves = SwapMoves.whole(Swaps.whole()).any_owner_read<MoveEnds>("part_id = {part}")
+  """
+    select made_move.number, move.from_slot_id, move.from_shelf, move.to_slot_id, move.to_shelf,
+      approval.closed_at as moved_at, swap.id as swap_id, swap.note, swap.proposed_by
+    from {MadeMoves.rows()}
+    join (select * from {moves}) move
+      on move.swap_id = made_move.swap_id and move.part_id = made_move.part_id
+    join (select * from {approvals}) approval on approval.id = made_move.swap_id
+    left join {visible_swaps(caller)} on swap.id = made_move.swap_id
+    """
+}

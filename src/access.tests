@@ -23,6 +23,19 @@ fn set_up_volunteer(name: Str) -> Customer {
 
   expect curator.get("/machines/{machine}/recall?shelf=B").status() == 200
   recall = "\{\"shelf\":\"B\",\"note\":\"a recall for {name}\"}"
+
+  // A recall brings the part home and a swap takes it out again, which gives it a history.
+  home_and_back = [
+    curator.post("/machines/{machine}/recall", recall),
+    museum.propose(volunteer, [(part, :shelf("A"))]),
+  ]
+  for swap in home_and_back {
+    expect curator.post("/swaps/{created(swap)}/approve", "").status() == 200
+  }
+
+  history = "/parts/{part}/history"
+  _ = volunteer.get("{history}?after={volunteer.get("{history}?limit=1").text_at("next")}")
+
   _ = created(curator.post("/machines/{machine}/recall", recall))
   _ = created(curator.post("/loans", "\{\"machine_id\":{lent},\"borrower\":\"The Old Mill\"}"))
 
@@ -74,6 +87,7 @@ test "no route lets a volunteer move a part, correct a home, lend a machine or r
       :shared("GET /machines/:id/slots"),
       :shared("GET /parts"),
       :shared("GET /parts/:id"),
+      :shared("GET /parts/:id/history"),
       // The collection is the same for everyone, so anyone may name any part or slot.
       :shared_input("POST /swaps", "part_id"),
       :shared_input("POST /swaps", "slot"),
@@ -132,6 +146,25 @@ test "a volunteer can't tell what another has proposed" {
 
     _ = wes.post("/swaps", shelve)
     _ = wes.post("/swaps/{id}/withdraw", "")
+    _ = museum.correct(wes, hall.loom_valve, none)
+  })
+}
+
+test "a volunteer can't tell who else had a part moved, or why" {
+  set_time_limit(5m)
+  two_worlds.run(with_server, worlds => {
+    (hall, wes) = (museum.new_hall(), new_person("wes", "volunteer"))
+    shelve = `{"note":"It leaks.","moves":[{"part_id":1,"to":{"shelf":"B"}}]}`
+    _ = worlds.secretly_either(
+      owner: hall.cora,
+      outsiders: [wes, anonymous()],
+      () => hall.approve(created(hall.vic.post("/swaps", shelve))),
+      () => hall.approve(created(hall.cora.post("/swaps", shelve.replace("leaks", "sticks")))),
+    )
+
+    expect wes.get("/parts/1/history").int_at("items.size") == 1
+    _ = wes.post("/swaps", shelve)
+    _ = wes.post("/swaps/1/withdraw", "")
     _ = museum.correct(wes, hall.loom_valve, none)
   })
 }

@@ -13,6 +13,7 @@ import ./access { Bearer, Role }
 import ./accounts
 import ./corrections
 import ./database
+import ./history
 import ./loans
 import ./moving
 import ./originals
@@ -41,6 +42,7 @@ fn add_routes(edit router: http.Router<Bearer>) {
   parts.add_routes(edit router)
   corrections.add_routes(edit router)
   swaps.add_routes(edit router)
+  history.add_routes(edit router)
   originals.add_routes(edit router)
   recalls.add_routes(edit router)
   loans.add_routes(edit router)

@@ -7,7 +7,7 @@ import server/db { Page, Tx }
 import server/http
 import server/row
 import server/verbs { Verbs }
-import ./access { Bearer, Curator, MachineId, PartRow }
+import ./access { Bearer, Curator, MachineId, PartRow, SlotId }
 import ./fields { Paging }
 import ./machines
 import ./parts { Part }
@@ -56,4 +56,24 @@ fn list_missing(_: Curator, edit tx: Tx, id: MachineId, paging: Paging) -> Page<
     }),
     next: page.next,
   }
+}
+
+pub data NamedSlot is Json, Row {
+  slot_id: SlotId,
+  slot_name: Text,
+  machine_id: MachineId,
+  machine_name: Text,
+}
+
+pub fn name_slots(edit tx: Tx, ids: [SlotId]) -> Map<SlotId, NamedSlot> {
+  slots = tx.all<NamedSlot>("""
+    select slot.id as slot_id, slot.name as slot_name, slot.machine_id, machine.name as machine_name
+    from {access.slots()} join {access.machines()} on machine.id = slot.machine_id
+    where slot.id = any({ids})
+    """)
+  Map.of(slots, slot => (slot.slot_id, copy slot))
+}
+
+pub fn NamedSlot.found_in(self) -> FoundIn {
+  FoundIn { machine_id: @machine_id, machine_name: @machine_name, slot_name: @slot_name }
 }

@@ -11,7 +11,7 @@ import ./fields { Name }
 import ./layout { Place }
 import ./machines
 import ./moving
-import ./originals { FoundIn, Missing }
+import ./originals { FoundIn, Missing, NamedSlot }
 import ./parts { Part }
 import ./planning { Plan, Survey }
 import ./swaps { MoveList, NewMove, Proposal, Swap }
@@ -22,13 +22,6 @@ pub fn add_routes(edit router: http.Router<Bearer>) {
     group.query("GET /machines/:id/recall", show_plan)
     group.change("POST /machines/:id/recall", file_recall)
   })
-}
-
-data NamedSlot is Json, Row {
-  slot_id: SlotId,
-  slot_name: Text,
-  machine_id: MachineId,
-  machine_name: Text,
 }
 
 // What a plan is worked out from, and the rows that name its parts and slots.
@@ -46,34 +39,23 @@ fn load_stock(edit tx: Tx, id: MachineId) -> Stock {
     """)
 
   slot_ids = rows.filter_map(row => row.slot_id) + rows.filter_map(row => row.home_slot_id)
-  slots = tx.all<NamedSlot>("""
-    select slot.id as slot_id, slot.name as slot_name, slot.machine_id, machine.name as machine_name
-    from {access.slots()} join {access.machines()} on machine.id = slot.machine_id
-    where slot.id = any({slot_ids})
-    """)
+  slots = originals.name_slots(edit tx, slot_ids)
 
   Stock {
     survey: Survey {
       machine: machine.id,
       layout: moving.layout_of(rows, moving.load_slots(edit tx, slot_ids)),
       homes: Map.of_pairs(rows.filter_map(row => row.home_slot_id.map(home => (row.id, home)))),
-      machines: Map.of(slots, slot => (slot.slot_id, slot.machine_id)),
+      machines: Map.of_pairs(slots.map((slot_id, slot) => (slot_id, slot.machine_id))),
     },
     parts: Map.of(rows, row => (row.id, copy row)),
-    slots: Map.of(slots, slot => (slot.slot_id, copy slot)),
+    slots,
   }
 }
 
 fn Stock.part(self, id: PartId) -> Part { Part.of_row(@parts[id]) }
 
-fn Stock.found_in(self, place: Place) -> FoundIn? {
-  slot = @slots[try place.slot_id()]
-  FoundIn {
-    machine_id: slot.machine_id,
-    machine_name: slot.machine_name,
-    slot_name: slot.slot_name,
-  }
-}
+fn Stock.found_in(self, place: Place) -> FoundIn? { @slots[try place.slot_id()].found_in() }
 
 data PlannedMove {
   part_id: PartId,
