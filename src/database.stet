@@ -1,4 +1,5 @@
 // The tables, and the rules that the database keeps whoever writes to it.
+import sql
 import server/db
 import server/db_rules
 import server/idempotency_sql
@@ -387,5 +388,77 @@ pub Migrations is db.Schema {
     ).ignorable(),
     db_rules.on_update("made_move_is_final", "made_move", "false").ignorable(),
     db_rules.on_delete("made_move_is_never_forgotten", "made_move", "false").ignorable(),
+    db.step("number_old_moves", number_old_moves).ignorable(),
   ]
 }
+
+// Moves that were made before the trigger get numbers below zero, so that approvals can go on
+// meanwhile. They go by `closed_at`, unless that leaves a gap in a part's history.
+//
+// Such a part is walked back from where its old moves left it, each time by the latest move that
+// led there and hasn't been walked. At a dead end the walk retraces a step, and that move comes
+// next in the history. This is Hierholzer's algorithm, so no round trip is left out.
+const number_old_moves: Sql = """
+  do $$
+  declare
+    tangled record;
+    move record;
+    here text;
+    path bigint[];
+    depth integer := 0;
+    retraced bigint := 0;
+  begin
+    create temporary table old_move on commit drop as
+    select swap_move.part_id, swap_move.swap_id,
+      (from_slot_id, from_shelf)::text as origin,
+      (to_slot_id, to_shelf)::text as target,
+      coalesce(
+        (select (later.from_slot_id, later.from_shelf)::text
+          from made_move join swap_move later using (swap_id, part_id)
+          where made_move.part_id = part.id order by number limit 1),
+        (part.slot_id, part.shelf)::text) as last_place,
+      row_number() over (order by swap.closed_at, swap.id) as by_time,
+      null::bigint as by_walk,
+      false as is_walked
+    from swap_move
+    join swap on swap.id = swap_move.swap_id
+    join part on part.id = swap_move.part_id
+    where swap.status = 'approved'
+      and (from_slot_id, from_shelf) is distinct from (to_slot_id, to_shelf)
+      and not exists (
+        select 1 from made_move where made_move.swap_id = swap.id and made_move.part_id = part.id);
+    create index on old_move (by_time);
+    create index on old_move (part_id, target, by_time) where not is_walked;
+
+    for tangled in
+      select distinct part_id, last_place from (
+        select *, lead(origin, 1, last_place) over (partition by part_id order by by_time) as next
+        from old_move) moves
+      where target <> next
+    loop
+      here := tangled.last_place;
+      loop
+        select * into move from old_move
+        where part_id = tangled.part_id and target = here and not is_walked
+        order by by_time desc limit 1;
+        if found then
+          update old_move set is_walked = true where by_time = move.by_time;
+          depth := depth + 1;
+          path[depth] := move.by_time;
+          here := move.origin;
+        else
+          exit when depth = 0;
+          retraced := retraced + 1;
+          update old_move set by_walk = retraced where by_time = path[depth]
+          returning target into here;
+          depth := depth - 1;
+        end if;
+      end loop;
+    end loop;
+
+    insert into made_move (part_id, swap_id, number)
+    select part_id, swap_id,
+      -row_number() over (partition by part_id order by by_walk desc nulls last, by_time desc)
+    from old_move;
+  end $$
+  """

@@ -1,4 +1,5 @@
 import json
+import sql
 import server/scenarios { Reply, TestClient, anonymous, kill, start }
 import ./museum { Hall, created, in_slot, is_refusal, new_person, with_hall, with_server }
 
@@ -150,5 +151,130 @@ test "a volunteer sees every move, but only their own swaps' ids, notes and prop
         }
       }
     }
+  })
+}
+
+fn swaps_in(page: Reply) -> List<Int> {
+  List.filled_by(page.int_at("items.size"), at => page.int_at("items.{at}.swap_id"))
+}
+
+fn expect_no_gaps(part: Int, first_place: Place) {
+  page = history(museum.admin(), part)
+  var place = json.encode(first_place)
+  for at in 0..page.int_at("items.size") {
+    expect page.json_at("items.{at}.from") == place
+    place = page.json_at("items.{at}.to")
+  }
+
+  expect place == json.encode(museum.place_of(part))
+}
+
+// ## Databases from before histories
+
+const migrations_before_histories = 48
+
+// The transactions by which an older build moved a part to a shelf, at this minute by its clock.
+fn old_swap(id: Int, part: Int, shelf: Str, minute: Int) -> List<Sql> {
+  [
+    """
+      with added as (insert into swap (id, note, proposed_by) values ({id}, 'Long ago', 3))
+      insert into swap_move (swap_id, position, part_id, to_shelf) values ({id}, 0, {part}, {shelf})
+      """,
+    """
+      with closed as (
+          update swap set status = 'approved', closed_by = 2,
+            closed_at = to_timestamp({minute}::int * 60)
+          where id = {id}),
+        recorded as (
+          update swap_move set (from_slot_id, from_shelf) =
+            (select slot_id, shelf from part where id = part_id)
+          where swap_id = {id})
+      update part set slot_id = null, shelf = {shelf} where id = {part}
+      """,
+  ]
+}
+
+fn with_old_hall(inserts: [Sql], scene: fn(Hall)) {
+  rows: List<Sql> = [museum.hall_rows]
+  museum.with_old_rows(
+    migrations_before_histories,
+    rows + inserts,
+    () => scene(museum.stored_hall()),
+  )
+}
+
+test "swaps from before histories are listed, and new ones follow them" {
+  waiting: List<Sql> = [old_swap(100, 2, "D", 0)[0]]
+  approved = old_swap(103, 2, "B", 1) + old_swap(102, 2, "B", 2) + old_swap(101, 2, "C", 3)
+  with_old_hall(waiting + approved, hall => {
+    page = history(hall.vic, hall.loom_valve)
+    expect_trail(page, [in_slot(hall.loom_slot), :shelf("B"), :shelf("C")])
+    expect page.text_at("items.0.note") == "Long ago"
+    expect page.text_at("items.0.moved_at") == hall.vic.get("/swaps/103").text_at("closed_at")
+
+    expect hall.approve(100).status() == 200
+    first = history(hall.vic, hall.loom_valve, "?limit=1")
+    rest = history(hall.vic, hall.loom_valve, "?after={first.text_at("next")}")
+    expect swaps_in(first) + swaps_in(rest) == [103, 101, 100]
+  })
+}
+
+type Shelf = a | b | c | d
+type Minute = u8 where it < 6
+data OldMove { is_of_spare: Bool, to: Shelf, minute: Minute }
+type OldMoves = List<OldMove> where it.size <= 16
+
+// The swaps were approved in the order of the list, and proposed in the opposite one.
+fn check_upgrade(moves: [OldMove]) {
+  var inserts = List<Sql>()
+  for at, move in moves {
+    part = if move.is_of_spare { 1 } else { 2 }
+    inserts += old_swap(200 - at, part, move.to.name.upper_ascii(), move.minute)
+  }
+
+  with_old_hall(inserts, hall => {
+    for (part, first_place) in [(hall.spare, Place.shelf("A")), (hall.loom_valve, in_slot(1))] {
+      var place = first_place, made = List<Int>(), arrivals = Map<Shelf, Int>(), is_clear = true
+      for at, move in moves {
+        to = Place.shelf(move.to.name.upper_ascii())
+        if move.is_of_spare != (part == hall.spare) or to == place { continue }
+        if arrivals.get(move.to) is some(minute) and minute >= move.minute { is_clear = false }
+        arrivals[move.to] = move.minute
+        place = to
+        made.push(200 - at)
+      }
+
+      listed = swaps_in(history(hall.cora, part))
+      expect listed.sorted() == made.sorted()
+      expect_no_gaps(part, first_place)
+
+      // The true order is found if the clock has each place's own arrivals in order.
+      if is_clear { expect listed == made }
+    }
+  })
+}
+
+test "old moves leave no gap, whatever the clock said" (moves: OldMoves) {
+  set_time_limit(5m)
+  check_upgrade(moves)
+}
+
+test "an old round trip is kept, though its times tie or run backward" {
+  trips: List<List<(Shelf, Minute)>> = [
+    [(:b, 1), (:a, 0)],
+    [(:b, 0), (:c, 0), (:b, 0), (:d, 0)],
+    [(:b, 2), (:c, 0), (:b, 1), (:d, 3)],
+    [(:b, 5), (:a, 4), (:b, 3), (:c, 2), (:d, 1), (:c, 0)],
+  ]
+  check_upgrade(each(trips).map(((to, minute)) => OldMove { is_of_spare: true, to, minute }))
+}
+
+test "a move that an older build makes halfway through the upgrade comes after the old ones" {
+  before: List<Sql> = [museum.hall_rows, "alter table swap_move disable trigger number_move"]
+  halfway: List<Sql> = ["alter table swap_move enable trigger number_move"]
+  tangled = old_swap(102, 1, "B", 2) + old_swap(101, 1, "A", 1)
+  inserts = before + tangled + halfway + old_swap(100, 1, "C", 0)
+  museum.with_old_rows(migrations_before_histories + 2, inserts, () => {
+    expect swaps_in(history(museum.admin(), 1)) == [102, 101, 100]
   })
 }
