@@ -1,6 +1,7 @@
 import json
 import sql
-import server/scenarios { Reply, TestClient, anonymous, kill, start }
+import tasks
+import server/scenarios { Reply, TestClient, anonymous, kill, move_clock, start }
 import ./museum { Hall, created, in_slot, is_refusal, new_person, with_hall, with_server }
 
 with scenarios
@@ -167,6 +168,53 @@ fn expect_no_gaps(part: Int, first_place: Place) {
   }
 
   expect place == json.encode(museum.place_of(part))
+}
+
+test "a history keeps its order when the clock is set back, even between two pages" {
+  with_hall(hall => {
+    shelves: [Text] = ["B", "A", "C", "A"]
+    ids = shelves.reversed().map(shelf => hall.propose([(hall.spare, :shelf(shelf))])).reversed()
+    for id in ids[..2] { expect hall.approve(id).status() == 200 }
+    first = history(hall.vic, hall.spare, "?limit=1")
+
+    move_clock(-1h)
+    for id in ids[2..] { expect hall.approve(id).status() == 200 }
+    rest = history(hall.vic, hall.spare, "?after={first.text_at("next")}")
+    expect rest.text_at("items.1.moved_at") < first.text_at("items.0.moved_at")
+    expect swaps_in(first) + swaps_in(rest) == ids
+  })
+}
+
+test "swaps of one part that are approved at once leave no gap, even for a reader meanwhile" {
+  set_time_limit(5m)
+  with_hall(hall => {
+    shelves: [Text] = ["B", "C"]
+    ids = shelves.map(shelf => hall.propose([(hall.spare, :shelf(shelf))]))
+    (_, _, meanwhile) = simulate(
+      only: [],
+      () => tasks.all(
+        () => hall.approve(ids[0]),
+        () => hall.approve(ids[1]),
+        () => swaps_in(history(hall.vic, hall.spare)),
+      ),
+    )
+
+    listed = swaps_in(history(hall.vic, hall.spare))
+    expect listed.sorted() == ids and listed[..meanwhile.size] == meanwhile
+    expect_no_gaps(hall.spare, :shelf("A"))
+  })
+}
+
+test "whatever fails during an approval, its move is listed once if it was made, and else not" {
+  set_time_limit(5m)
+  with_hall(hall => {
+    id = hall.propose([(hall.spare, :shelf("B"))])
+    _ = simulate(() => hall.approve(id))
+    expect_no_gaps(hall.spare, :shelf("A"))
+
+    _ = hall.approve(id)
+    expect_trail(history(hall.vic, hall.spare), [:shelf("A"), :shelf("B")])
+  })
 }
 
 // ## Databases from before histories

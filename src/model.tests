@@ -54,7 +54,10 @@ type Model {
   loans: Map<Machine, Int> = Map(),
   waiting: List<(Int, List<Move>)> = [],
   recalls: Map<Int, Machine> = Map(),  // The swaps that are recalls.
+  trips: List<Trip> = [],
 }
+
+data Trip { part: Part, from: Slot?, to: Slot?, swap: Int }
 
 fn Model.home(self, part: Part) -> Slot? {
   homes = @homes[Int(part)]
@@ -137,11 +140,38 @@ fn Model.approve(edit self, id: Int, moves: [Move]) {
     expect swap.int_at("moves.{at}.part_id") == part.id
     expect swap.json_at("moves.{at}.to") == place_json(to)
     if is_allowed {
-      expect swap.json_at("moves.{at}.from") == place_json(@places[Int(part)])
+      from = @places[Int(part)]
+      expect swap.json_at("moves.{at}.from") == place_json(from)
+      if from != to { @trips.push(Trip { part, from, to, swap: id }) }
     }
   }
 
   if is_allowed { @places = after } else { @waiting.push((id, copy moves)) }
+  for (part, _) in moves { @compare_history(part) }
+}
+
+fn names_json(place: Slot?) -> Text {
+  slot = place else return "null"
+  json.object()
+    .put("machine_id", slot.machine.id)
+    .put("machine_name", slot.machine.name)
+    .put("slot_name", slot.name)
+    .finish()
+}
+
+fn Model.compare_history(self, part: Part) {
+  page = json.parse(admin().get("/parts/{part.id}/history").body)
+  entries = page.at("items").items().list()
+  trips = @trips.filter(trip => trip.part == part)
+  expect entries.size == trips.size
+  for at, trip in trips {
+    entry = entries[at]
+    expect entry.at("swap_id").int() == trip.swap
+    for (end, place) in [("from", trip.from), ("to", trip.to)] {
+      expect entry.at(end).json() == place_json(place)
+      expect entry.at("{end}_in").json() == names_json(place)
+    }
+  }
 }
 
 fn Model.swap_now(edit self, moves: [Move]) {
@@ -288,6 +318,8 @@ fn play(actions: [Action]) {
       model.take_action(action)
       model.compare_with_server()
     }
+
+    for part in Part.all { model.compare_history(part) }
   })
 }
 

@@ -318,6 +318,19 @@ test "a recall is rejected or withdrawn like any swap, and stays a recall" {
   })
 }
 
+test "an old recall takes a displaced part out of the home that it has gone back to" {
+  with_hall(hall => {
+    (loom, press) = (in_slot(hall.loom_slot), in_slot(hall.press_slot))
+    shuffle = [(hall.loom_valve, Place.shelf("B")), (hall.press_valve, loom), (hall.spare, press)]
+    expect hall.swap(shuffle).status() == 200
+    id = created(recall(hall.cora, hall.loom))
+    expect hall.swap([(hall.spare, :shelf("A")), (hall.press_valve, press)]).status() == 200
+
+    expect hall.approve(id).status() == 200 and place_of(hall.press_valve) == :shelf("Store")
+    expect hall.cora.get("/machines/{hall.press}/missing").int_at("items.0.id") == hall.press_valve
+  })
+}
+
 fn register_all(collection: Collection) {
   for machine in 1..=plain_plan.machine_count { expect new_machine("M{machine}") == machine }
   for slot in collection.slots {

@@ -1,7 +1,7 @@
 #!/usr/bin/env python3
 """Runs two copies of the built server on one database. Sends the largest swap, the largest
-recall and the longest reason that are allowed, and has curators on both copies fight over the same
-parts, homes and loans."""
+recall and the longest reason that are allowed, reads the largest page of a history, and has curators
+on both copies fight over the same parts, homes and loans."""
 import json
 import os
 import random
@@ -160,6 +160,31 @@ def largest_recall():
     assert lend(machine)[0] == 201
 
 
+def longest_history():
+    """Curators on both copies race to move one part, until it has more than a page of moves. Every
+    text is at its longest."""
+    label, note = "\U0001F527" * 197, "\U0001F527" * 2000
+    gear = {"name": "gear", "part_type": "gear"}
+    machine = ok("POST", "/machines", {"name": f"{label}Saw"})["id"]
+    part = ok("POST", "/parts", {**gear, "home_slot_id": None, "place": {"shelf": "A"}})["id"]
+    ids = []
+    for n in range(220):
+        slot = ok("POST", f"/machines/{machine}/slots", {**gear, "name": f"{label}{n:03}"})["id"]
+        ids.append(ok("POST", "/swaps", {**proposal([part], [{"slot": slot}]), "note": note})["id"])
+
+    with ThreadPoolExecutor(3) as pool:
+        made = pool.map(lambda id: ok("POST", f"/swaps/{id}/approve", port=PORTS[id % 2]), ids)
+        moves = {swap["id"]: swap["moves"][0] for swap in made}
+
+    place = {"shelf": "A"}
+    for entry in listed(f"/parts/{part}/history"):
+        move = moves.pop(entry["swap_id"])
+        assert entry["from"] == move["from"] == place, "the history has a gap"
+        assert entry["to"] == move["to"] and entry["note"] == note
+        place = entry["to"]
+    assert not moves and place == ok("GET", f"/parts/{part}")["place"]
+
+
 def contention():
     """Each swap sends both machines' parts home, or to each other's homes."""
     loom, loom_slots, loom_parts = new_machine("Loom", 2)
@@ -206,6 +231,7 @@ try:
     largest_swap()
     largest_recall()
     longest_record()
+    longest_history()
     loans_race_corrections()
 finally:
     for server in servers:
