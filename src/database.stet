@@ -375,17 +375,6 @@ pub Migrations is db.Schema {
         execute function number_move()
         """,
     ).ignorable(),
-    db_rules.on_insert(
-      "numbered_move_was_made",
-      "made_move",
-      """
-        exists (
-          select 1 from swap_move
-          where swap_id = new.swap_id and part_id = new.part_id
-            and (from_slot_id is not null or from_shelf is not null)
-            and (from_slot_id, from_shelf) is distinct from (to_slot_id, to_shelf))
-        """,
-    ).ignorable(),
     db_rules.on_update("made_move_is_final", "made_move", "false").ignorable(),
     db_rules.on_delete("made_move_is_never_forgotten", "made_move", "false").ignorable(),
     db.step("number_old_moves", number_old_moves).ignorable(),

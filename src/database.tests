@@ -431,11 +431,6 @@ test "a move has no number if it wasn't made, or left its part where it was" {
     }
 
     expect numbered_parts().is_empty()
-    for part in [1, 3] {
-      expect_refused("numbered_move_was_made", [
-        "insert into made_move (part_id, swap_id) values ({part}, 1)",
-      ])
-    }
   })
 }
 
