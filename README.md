@@ -32,6 +32,10 @@ To get the loom ready, a curator looks at the plan for recalling its originals, 
     api $CORA POST /machines/1/recall '{"shelf": "Store", "note": "For the Mill"}'
     api $CORA POST /swaps/2/approve
 
+Anyone can then see where that valve has been:
+
+    api $VIC GET /parts/1/history
+
 If that valve was never the loom's, a curator corrects its home, on the record:
 
     api $CORA POST /parts/1/corrections '{"home_slot_id": null, "reason": "It is a spare."}'
@@ -53,6 +57,7 @@ A curator may do all that a volunteer may, and the admin all that a curator may.
 | `GET /machines/:id/recall?shelf=LABEL` | curator | The plan for bringing its missing originals back (see Recalls). It changes nothing |
 | `POST /machines/:id/recall` | curator | `shelf`, and an optional `note`. Files a fresh plan's moves as the caller's proposal, if there are at most 500 |
 | `GET /parts`, `GET /parts/:id` | volunteer | Filter by `part_type`, `shelf`, or the `machine_id` that they're in |
+| `GET /parts/:id/history` | volunteer | The moves that it has made, oldest first (see Histories) |
 | `POST /parts` | curator | `name`, `part_type`, `place`, and `home_slot_id`, which is null for a spare |
 | `POST /parts/:id/corrections` | curator | `home_slot_id`, which is its true home or null for a spare, and a `reason`. It moves no part |
 | `GET /parts/:id/corrections` | curator | Oldest first. Each has its `id`, `part_id`, `old_home_slot_id`, `new_home_slot_id`, `reason`, `corrected_by` and `corrected_at` |
@@ -83,6 +88,14 @@ Filing is refused with `nothing_missing` if the machine is whole, `on_loan` if a
 
 A filed recall is a swap like any other, and its moves are never worked out again. If they're possible but would leave its machine missing an original, approval gets 409 `parts_missing`. Nothing moves, and it stays proposed.
 
+## Histories
+A part's history lists the moves that approved swaps and recalls have made of it, in the order in which they were made. It leaves out a move to where the part already was. Each entry has:
+- `from` and `to`, with `from_in` and `to_in` as in a recall's plan.
+- `moved_at`, which is the swap's `closed_at`.
+- The swap's `swap_id`, `note` and `proposed_by`. **For a volunteer these are null unless the swap is their own,** since only curators learn what someone else has proposed.
+
+The first start on a database from before histories puts its moves in order, as NOTES.md says. An older build can go on serving, and its approvals are listed too.
+
 ## What's proved, checked and tested
 **Proved,** by the claims in src/layout.stet, moving.stet, swaps.stet, parts.stet, corrections.stet, planning.stet, recalls.stet and main.stet:
 - Given the parts and slots that were loaded, moves are judged possible exactly when each part exists and fits where it goes, no slot ends up with two parts, and every slot of a lent machine holds what it did before.
@@ -95,7 +108,7 @@ A filed recall is a swap like any other, and its moves are never worked out agai
 - Filing a recall proposes just the moves of a fresh plan for that machine and shelf, in order, and only if nothing is blocked. `POST /swaps` never files a recall.
 - A recall's approval only succeeds if its machine passed the check for missing originals after the moves were made. No other swap gets that check.
 
-The proofs stop at the SQL. They know which functions are called, in what order and with what values, but not which rows a statement reads or writes. So loading the right rows, saving a proposal or its moves, adding a part loose, and that saving a correction changes the home and moves nothing are only tested. So are which refusal a correction or a filing gets, and the count of missing originals. Nothing is proved about the routes that lend and return a machine, whose rules the database checks. They also trust src/access.stet to hand out the part table for writing by `parts_for` alone.
+The proofs stop at the SQL. They know which functions are called, in what order and with what values, but not which rows a statement reads or writes. So loading the right rows, saving a proposal or its moves, adding a part loose, and that saving a correction changes the home and moves nothing are only tested. So are which refusal a correction or a filing gets, and the count of missing originals. Nothing is proved about the routes that lend and return a machine, whose rules the database checks, or about histories. The proofs also trust src/access.stet to hand out the part table for writing by `parts_for` alone.
 
 **Checked by the database at run time,** on each insert, update and delete, whichever program sends it (src/database.stet). A test tries to break each of these with plain SQL:
 - A part is on a shelf or in one slot that it fits, and no slot holds two. It's never deleted.
@@ -105,18 +118,20 @@ The proofs stop at the SQL. They know which functions are called, in what order 
 - A swap only becomes approved if, at that commit, each of its parts is where it was sent.
 - A recall only becomes approved if, at that commit, its machine has all of its originals in it. A swap's `recall_of` never changes.
 - A swap is closed once and never deleted. Its moves are never deleted, and none is added once it's closed. A move is only edited to record where its part came from, once, at approval.
+- A move that takes its part somewhere else is entered in that part's history as its swap is approved. It's entered once, and the entry is never edited or deleted.
 - A loan is never deleted, and is only edited to end it, once.
 - No account, machine, slot, part, swap, loan or correction is deleted or given another id.
 - Whoever is named as approving or rejecting a swap, lending a machine or correcting a home is a curator or the admin. Whoever is named as withdrawing a swap proposed it.
 
-The database doesn't know who is really calling, whether the recorded origin is true, or that a part which moves has a swap. So another program could move a part that isn't in a lent machine, change a loose spare's type, call a new swap a recall, or add a move to a swap that's still proposed. It could also save a shelf's label that's blank or too long, and any request that reads that row then gets a 500.
+The database doesn't know who is really calling, whether the recorded origin is true, or that a part which moves has a swap. So another program could move a part that isn't in a lent machine, change a loose spare's type, call a new swap a recall, add a move to a swap that's still proposed, or enter a move in a history though it moved nothing. It could also save a shelf's label that's blank or too long, and any request that reads that row then gets a 500.
 
 **Only tested:**
 - *Who may do what.* Every route, including any that's added later, is tried as a volunteer against others' swaps and the curators' routes.
 - *That a revoked token stops working, even for a request that's on its way.* Each kind of caller is tried with its token revoked or replaced halfway through a request. package.stet stops a route from taking one of the library's callers, which wouldn't notice.
-- *What stays private.* A scene is played with two different borrowers, another with two different proposals, and a third with two reasons for a correction, and an outsider's replies have to be identical. A plain test checks that a token isn't logged, shown again or stored with its account.
+- *What stays private.* A scene is played with two different borrowers, another with two different proposals, a third with one move made for two proposers with different notes, and a fourth with two reasons for a correction, and an outsider's replies have to be identical. A plain test checks that a token isn't logged, shown again or stored with its account.
 - *The list of missing parts, each swap's record, each part's list of corrections, and that valid requests are accepted.* Generated days at the museum are compared with a plain model of the spec, and a search looks for requests that get a 500.
+- *That a history has each move once, no others and no gaps.* Histories are compared with the same model, and tried with approvals that race on two real servers, with faults during an approval, and with a clock that's set back.
 - *Which parts a plan moves, where it sends the displaced ones, its order, and its `emptied` and `borrowed` lists.* Plans for generated collections are compared with a plain model of the rules, and on the server they're then filed and approved, and have to do just what they showed.
 - *That a swap is whole or untouched, and judged as of its approval,* which rests on its being one serializable transaction. `stet test --thorough` tries every single fault that the simulator has, such as a crash or a lost reply, during an approval, a loan, a return, a registration, a correction and the filing of a recall. It doesn't try every pair of faults.
 - *Races* between approvals, withdrawals, loans, returns, registrations, corrections and recalls, in a dozen or so orders each, and between two real servers on one database. A recall's approval is also held up while a swap, a registration or a correction leaves its machine short.
-- *That a database from before corrections opens,* and its homes can then be corrected. One from before recalls opens too, and none of its swaps is a recall.
+- *That a database from before corrections opens,* and its homes can then be corrected. One from before recalls opens too, and none of its swaps is a recall. So does one from before histories, whose moves are then listed with no gaps, even if their times tie or run backward.
