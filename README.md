@@ -98,17 +98,20 @@ The first start on a database from before histories puts its moves in order, as 
 
 ## What's proved, checked and tested
 **Proved,** by the claims in src/layout.stet, moving.stet, swaps.stet, parts.stet, corrections.stet, planning.stet, recalls.stet and main.stet:
-- Given the parts and slots that were loaded, moves are judged possible exactly when each part exists and fits where it goes, no slot ends up with two parts, and every slot of a lent machine holds what it did before.
-- A proposal only succeeds if all of the moves that were sent have passed a check. Given the parts and slots that were loaded, they pass exactly when each part exists and fits, and no two are sent to one slot.
-- Only three functions take the part table for writing. One adds a loose part, one saves a correction, and the third saves moves. That one is only called once the layout has been loaded for those very moves and they've been judged possible, and then it always is.
-- Moves are only made by an approval or a registration. An approval first marks the swap approved, and then makes all of the moves that it read for that swap and no others. A registration moves only the new part, to the place that was given. Neither succeeds without saving its moves.
-- Given the part and the homes that were loaded, a correction is allowed exactly when it changes the home, the new home (if any) exists, fits and is free, and neither home is in a lent machine. It's saved only then, and then it always is, once, with the part, the home and the reason that were sent.
-- Given the parts and slots that were loaded, a plan never moves another machine's original out of that machine. It leaves each of its own machine's originals in that machine, apart from those that it lists as blocked, which are exactly the ones in another, lent machine.
-- If those rows keep the database's rules, a plan's moves are judged possible on them, so none is into, out of or within a lent machine.
-- Filing a recall proposes just the moves of a fresh plan for that machine and shelf, in order, and only if nothing is blocked. `POST /swaps` never files a recall.
-- A recall's approval only succeeds if its machine passed the check for missing originals after the moves were made. No other swap gets that check.
+- *Moves* are allowed exactly when each part exists and fits where it goes, no slot ends up with two parts, and no part enters a lent machine, leaves it or moves inside it. They're saved if they're allowed, and never otherwise.
+- *A proposal* is only accepted if each of its parts exists and fits, and no two are sent to one slot. That check refuses nothing else, not even a taken slot.
+- *Only an approval or a registration makes moves,* and neither succeeds without saving them. An approval makes all of its swap's moves and no others. A registration moves only the new part, to the place that was given.
+- *A correction* is allowed exactly when it changes the home, any new home exists, fits and is free, and neither home is in a lent machine. It's saved if it's allowed, and never otherwise: once, with the part, home and reason that were sent.
+- *A recall's plan* brings all of the machine's originals into it, apart from those in another machine that's lent, which it lists as blocked. That each goes to its own slot is only tested.
+- *A plan does no harm.* It never takes another machine's original out of that machine. As long as the database's rules below hold, its moves are allowed as things stand, so it leaves lent machines alone.
+- *Filing a recall* proposes just the moves of a fresh plan for that machine and shelf, and only if nothing is blocked. `POST /swaps` never files a recall.
+- *A recall's approval* only succeeds if its machine passes a check for missing originals after the moves. No other swap gets that check. That the check finds what's missing isn't proved, but the database checks it too.
 
-The proofs stop at the SQL. They know which functions are called, in what order and with what values, but not which rows a statement reads or writes. So loading the right rows, saving a proposal or its moves, adding a part loose, and that saving a correction changes the home and moves nothing are only tested. So are which refusal a correction or a filing gets, and the count of missing originals. Nothing is proved about the routes that lend and return a machine, whose rules the database checks, or about histories. The proofs also trust src/access.stet to hand out the part table for writing by `parts_for` alone.
+**Not proved:**
+- *Lending and returning,* including that a machine is only lent with all of its originals. The database checks those rules.
+- *Histories, who may do what, and that a swap is whole or untouched.* See the two lists below.
+- *Reading and saving.* Each proof above takes the parts, slots and swaps as they were loaded, and ends where its answer is handed over to be saved. It's only tested that the right ones are loaded, that a save changes what it should and nothing else, and that replies show the result. The proofs do show that only three steps can write to parts (adding one loose, saving moves and saving a correction), as long as src/access.stet gives no other way in.
+- *That a valid proposal, approval, registration or recall gets through from start to finish,* and which refusal a bad request gets. Those are only tested.
 
 **Checked by the database at run time,** on each insert, update and delete, whichever program sends it (src/database.stet). A test tries to break each of these with plain SQL:
 - A part is on a shelf or in one slot that it fits, and no slot holds two. It's never deleted.
