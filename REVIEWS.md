@@ -32,3 +32,31 @@ NOTES.md allows each of these. I tried them, and each could hurt someone.
 5. **A machine can be lent with another's original in it,** with no warning. The other machine then can't be made whole or lent until it returns.
 6. **A part's type can't be mended.** One that's registered as `Valve` never fits a `valve` slot, and can't be edited or deleted.
 7. **A history's times can run backward.** With 12 approvals of one part at once, `moved_at` was out of order in 38 of 120 histories, though the entries were in the right order. A caller who sorts by it will see gaps.
+
+## 2027-01-07, a second review, of commit 9e7c9ac
+The code is the same as in the review above, so I looked where that didn't. **I found no new bug.** I didn't retry its two, which haven't been fixed.
+
+### What I tried
+All of this was on the built program, with a real Postgres.
+- **A large museum:** 800 machines, 43,000 parts, 160,000 moves and 1,200 loans, all entered through the routes. Lists, plans, loans and 500-move approvals each took about 0.2 seconds or less, even straight after a dump and restore. The lists and the 70 histories that I compared came back intact.
+- **The longest text at the largest size:** plans of up to 10,000 moves with every name at 200 emoji or control characters, which came whole in under a second, and full pages of histories, corrections and swaps with 2,000-character notes and reasons.
+- **Unrelated work at once:** up to 48 callers, each swapping, recalling and lending their own machine, and large approvals during a steady import on the same or another server. No request failed. With eight callers all making 500-move swaps, the slowest took 12 seconds.
+- **A loan that overtakes an approval:** I held up the move of a spare or a borrowed part into or out of a machine, and lent the machine meanwhile. Each approval got 409 `on_loan`.
+- **A failing database:** down, silent, and losing its reply to a commit. Each request got 503, a write whose reply was lost said that it may have been done, and a repeat with its key did nothing twice. `/healthz` stayed up.
+- **Keys and cursors:** a repeat on 12 kinds of write, one key from two people, a key after its token was replaced or the server upgraded, and 14,000 altered cursors. Nobody got another's reply, and nothing gave a 500.
+- **Older builds:** the first release, the one before corrections and the one before recalls, each upgraded while in use, run beside this one, and started again afterward. Every history matched the approvals.
+- **Starting:** 20 kills during the first start, a change of `ADMIN_TOKEN`, and README.md's example as it's written.
+
+### For the owner to decide
+These are beyond the seven above. I saw each, and wouldn't call any a bug, but each could hurt someone.
+1. **Restoring a backup brings a revoked token back.** Back up, revoke a curator's token, and restore. The token works again, and I ended a loan with it. Ids that were given out after the backup are given out again too, so part 5 became another part. NOTES.md's rules 10 and 11 make no exception for a restore, and README.md doesn't say to revoke tokens again after one.
+2. **A curator can't tell whose proposal they're approving.** It only says `proposed_by: 4`, and a curator gets 403 for `GET /accounts`. Revoking that volunteer's token leaves their proposals open and unmarked, and a curator then approved one that sent a part to "Vic's van".
+3. **A machine whose originals haven't been entered yet can be lent,** with no warning. Add the Press and its slot, and lend it while its valve is on a shelf, unregistered. Registering the valve as its original then gets 409 `on_loan` until it returns.
+4. **A loan doesn't record who ended it.** It has `lent_by`, but a return only sets `returned_at`, and the server's log gives just a checksum for the caller. So any curator can free a lent machine's parts without being named in the register. A return of the wrong loan can't be undone, except by making a new loan with a new date.
+5. **A part that's registered in the wrong place gets a false history.** Register a valve in the Lathe by mistake, when it's on a shelf. Only a swap can mend that, and the history then says for good that it came out of the Lathe.
+6. **A machine whose own valves have changed places is lent that way.** Its missing list and its plan are empty, and filing a recall gets `nothing_missing`. Only comparing the ids in its list of slots or parts shows it.
+
+Smaller things:
+- A misspelled filter is ignored, so `GET /loans?machine=2` lists every machine's loans.
+- A zero-width space doesn't count as blank, so a machine's name or a correction's reason can be invisible.
+- If `ADMIN_TOKEN` ends in a newline, the server starts, but the admin gets 401.
