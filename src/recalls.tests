@@ -331,6 +331,35 @@ test "an old recall takes a displaced part out of the home that it has gone back
   })
 }
 
+test "a recall doesn't fetch a part that has stopped being its machine's original" {
+  with_server(() => {
+    cora = new_person("cora", "curator")
+    (loom, press) = (new_machine("Loom"), new_machine("Press"))
+    (l1, l2, p1) = (new_slot(loom, "L1"), new_slot(loom, "L2"), new_slot(press, "P1"))
+    a = new_part(l1, in_slot(p1))
+    filed = recall(cora, loom)
+    expect plain_plan.moves_in(filed) == [(a, some(l1))]
+    swap = "/swaps/{created(filed)}"
+
+    for home in [some(p1), none] {
+      _ = created(museum.correct(cora, a, home))
+      expect is_refusal(cora.post("{swap}/approve", ""), 409, "home_changed")
+      expect place_of(a) == in_slot(p1) and cora.get("/parts/{a}/history").json_at("items") == "[]"
+      expect cora.get("/machines/{press}/missing").json_at("items") == "[]"
+      expect cora.get(swap).body == filed.body
+    }
+
+    b = new_part(l1, :shelf("Store"))
+    expect is_refusal(cora.post("{swap}/approve", ""), 409, "parts_missing")
+
+    // Another slot of the same machine is no obstacle.
+    _ = created(museum.correct(cora, b, none))
+    _ = created(museum.correct(cora, a, l2))
+    expect cora.post("{swap}/approve", "").status() == 200 and place_of(a) == in_slot(l1)
+    expect cora.get("/machines/{loom}/missing").json_at("items") == "[]"
+  })
+}
+
 fn register_all(collection: Collection) {
   for machine in 1..=plain_plan.machine_count { expect new_machine("M{machine}") == machine }
   for slot in collection.slots {
