@@ -378,6 +378,21 @@ pub Migrations is db.Schema {
     db_rules.on_update("made_move_is_final", "made_move", "false").ignorable(),
     db_rules.on_delete("made_move_is_never_forgotten", "made_move", "false").ignorable(),
     db.step("number_old_moves", number_old_moves).ignorable(),
+
+    // A home may have been corrected since the recall was filed.
+    db_rules.on_update(
+      "approved_recall_fetches_only_originals",
+      "swap",
+      """
+        new.status <> 'approved' or new.recall_of is null or not exists (
+          select 1 from swap_move move
+          join slot target on target.id = move.to_slot_id
+          join part on part.id = move.part_id
+          where move.swap_id = new.id and target.machine_id = new.recall_of and not exists (
+            select 1 from slot home
+            where home.id = part.home_slot_id and home.machine_id = new.recall_of))
+        """,
+    ).ignorable(),
   ]
 }
 

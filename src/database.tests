@@ -382,6 +382,31 @@ test "a recall is only approved if its machine then has all of its originals" {
   })
 }
 
+// A recall of the loom, which would have its two valves change places.
+const loom_recall: Sql = """
+  with added as (insert into swap (id, note, proposed_by, recall_of) values (1, '', 1, 1))
+  insert into swap_move (swap_id, position, part_id, to_slot_id) values (1, 0, 1, 2), (1, 1, 2, 1)
+  """
+
+test "a recall is only approved if each part that it sends to its machine is then an original" {
+  exchange: Sql = "update part set slot_id = 3 - slot_id where id in (1, 2)"
+  museum.with_rows([collection, loom_recall], () => {
+    // The first valve becomes the press's, or a spare.
+    _ = museum.created(museum.correct(museum.admin(), 1, each(some(4), none)))
+    expect_refused("approved_recall_fetches_only_originals", [
+      mark_approved,
+      record_origins,
+      exchange,
+    ])
+
+    _ = museum.created(museum.correct(museum.admin(), 1, 1))
+    expect refusal([mark_approved, record_origins, exchange]) is none
+
+    // The rule is about that moment alone.
+    _ = museum.created(museum.correct(museum.admin(), 1, none))
+  })
+}
+
 test "a swap never becomes a recall, stops being one or changes its machine" {
   rule = "swap_keeps_its_recall_of"
   museum.with_rows([collection, proposal], () => {

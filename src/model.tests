@@ -125,11 +125,15 @@ fn Model.approve(edit self, id: Int, moves: [Move]) {
 
   leaves_missing = @recalls.get(id) is some(machine)
     and @originals(machine).any(part => after[Int(part)]?.machine != machine)
-  is_allowed = is_possible and not leaves_missing
+  fetches_stranger = @recalls.get(id) is some(machine)
+    and moves.any(((part, to)) => to?.machine == machine and not @originals(machine).has(part))
+  is_allowed = is_possible and not leaves_missing and not fetches_stranger
 
   reply = admin().post("/swaps/{id}/approve", "")
   expect reply.status() == if is_allowed { 200 } else { 409 }
   expect museum.is_refusal(reply, 409, "parts_missing") == (is_possible and leaves_missing)
+  expect museum.is_refusal(reply, 409, "home_changed")
+    == (is_possible and not leaves_missing and fetches_stranger)
 
   swap = admin().get("/swaps/{id}")
   expect swap.json_at("recall_of")
@@ -328,6 +332,41 @@ test "the server agrees with a plain model of the spec" (actions: Actions) {
   play(actions)
 }
 
+fn just(part: Part, to: Slot?) -> Moves { Moves { first: (part, to), second: none, third: none } }
+
+// The loom's recall fetches one original from the press and one from the shelf. The part that's in
+// their way is the press's, a spare, or another of the loom's own.
+type Displaced = borrowed | spare | original
+
+type Change = correct(Part, Slot?) | move(Part, Slot?)
+type Changes = List<Change> where it.size <= 5
+
+// A generated day seldom changes the very parts that a waiting recall names.
+test "a recall is judged by the homes and places at its approval" (
+  displaced: Displaced,
+  changes: Changes,
+) {
+  set_time_limit(5m)
+  var actions: List<Action> = [
+    :swap_now(Moves {
+      first: (:loom_valve, :press_right),
+      second: (:loom_belt, none),
+      third: (if displaced == :borrowed { :press_valve } else { :spare_valve }, :loom_left),
+    }),
+  ]
+  if displaced == :original { actions.push(:correct(:spare_valve, :loom_right)) }
+  actions.push(:file_recall(:loom))
+  for change in changes {
+    actions.push(match change {
+      :correct(part, home) => :correct(part, home)
+      :move(part, to) => :swap_now(just(part, to))
+    })
+  }
+
+  actions.push(:approve_oldest)
+  play(actions)
+}
+
 fn pick<T: Copy + Owned>(edit rng: random.Rng, choices: [T]) -> T {
   choices[rng.below(choices.size)]
 }
@@ -379,7 +418,7 @@ test "the server agrees with the model through a long day with recalls" {
     (part, slot) = random_move(edit rng)
     machine = pick(edit rng, Machine.all)
     actions.push(match rng.below(14) {
-      0 | 1 | 2 | 3 => :swap_now(Moves { first: (part, slot), second: none, third: none })
+      0 | 1 | 2 | 3 => :swap_now(just(part, slot))
       4 => :exchange(part, pick(edit rng, Part.all))
       5 => :correct(part, slot)
       6 => :lend(machine)

@@ -471,6 +471,55 @@ test "a recall isn't approved if its machine lost an original after the approval
   })
 }
 
+test "a recall isn't approved if its part's home was corrected after the approval began" {
+  with_hall(hall => {
+    expect hall.swap([(hall.loom_valve, :shelf("B"))]).status() == 200
+    id = created(recall(hall.cora, hall.loom))
+    for statement in many_rows { run_sql(statement) }
+    home = each(some(new_slot(hall.press, "bypass")), none)
+
+    (_, approval, _) = tasks.all(
+      () => hold_up_approval(id, 1500ms),
+      () => {
+        wait(500ms)
+        hall.approve(id)
+      },
+      () => {
+        wait(1s)
+        _ = created(museum.correct(hall.cora, hall.loom_valve, home))
+        expect hall.cora.get("/swaps/{id}").text_at("status") == "proposed"
+      },
+    )
+
+    expect is_refusal(approval, 409, "home_changed") and place_of(hall.loom_valve) == :shelf("B")
+  })
+}
+
+test "when a recall's approval races a correction, the part doesn't move once that's made" {
+  with_hall(hall => {
+    bypass = new_slot(hall.press, "bypass")
+    expect hall.swap([(hall.loom_valve, in_slot(bypass))]).status() == 200
+    id = created(recall(hall.cora, hall.loom))
+    (approval, as_corrected) = simulate(
+      only: [],
+      () => tasks.all(
+        () => hall.approve(id),
+        () => {
+          _ = created(museum.correct(hall.cora, hall.loom_valve, bypass))
+          place_of(hall.loom_valve)
+        },
+      ),
+    )
+
+    expect place_of(hall.loom_valve) == as_corrected
+    if approval.status() == 200 {
+      expect as_corrected == in_slot(hall.loom_slot)
+    } else {
+      expect is_refusal(approval, 409, "home_changed") and as_corrected == in_slot(bypass)
+    }
+  })
+}
+
 test "when a recall's approval races a loan of the machine that has its part, only one gets it" {
   with_hall(hall => {
     bypass = in_slot(new_slot(hall.press, "bypass"))

@@ -114,6 +114,26 @@ def loans_race_corrections():
             ), ends
 
 
+def recalls_race_corrections():
+    """One copy approves the recall of a part while the other makes that part a spare."""
+
+    def correct_and_look(part):
+        assert correct(part, None)[0] == 201
+        return ok("GET", f"/parts/{part}")["place"]
+
+    with ThreadPoolExecutor(2) as pool:
+        for n in range(60):
+            drill, [slot], [part] = new_machine(f"Drill {n}", 1)
+            assert swap([part], [{"shelf": "A"}])[0] == 200
+            filed = ok("POST", f"/machines/{drill}/recall", {"shelf": "Store"})
+            approval = pool.submit(call, "POST", f"/swaps/{filed['id']}/approve", port=PORTS[1])
+            as_corrected = pool.submit(correct_and_look, part).result()
+            status, reply = approval.result()
+            end = (status, reply.get("code"), as_corrected)
+            assert end in ((200, None, {"slot": slot}), (409, "home_changed", {"shelf": "A"})), end
+            assert ok("GET", f"/parts/{part}")["place"] == as_corrected
+
+
 def largest_swap():
     machine, slots, parts = new_machine("Organ", MOST_MOVES)
     shelf = {"shelf": "\U0001F527" * 200}  # JSON escapes each of these as 12 bytes.
@@ -233,6 +253,7 @@ try:
     longest_record()
     longest_history()
     loans_race_corrections()
+    recalls_race_corrections()
 finally:
     for server in servers:
         server.terminate()
