@@ -22,6 +22,7 @@
 16. Whether a swap is a recall, and of which machine, never changes. Only filing a recall makes one.
 17. A part's history has each move that was made exactly once, and no others.
 18. A history has no gaps: each entry starts where the one before it ended, and the last ends where the part is now.
+19. A recall never brings a part into its machine unless it's that machine's original at the moment of approval, even if a correction is sent at the same moment.
 
 ## Other rules
 - An original is "back in" its machine if it's in any of that machine's slots. If two of its own valves have changed places, neither is missing.
@@ -50,7 +51,8 @@
   4. The rest, in order of id, each take the fitting slot with the lowest id that the plan vacates in another machine and hasn't refilled, or else go to the named shelf.
 - A plan is shown whole, even if it has too many moves to be filed.
 - Filing a recall works its plan out afresh, and is refused for the first of these: bad input, an unknown machine, `nothing_missing`, `on_loan` if an original is blocked, and `too_many_moves`.
-- A recall is a swap, and its moves are never worked out again. Its approval is refused as any swap's is, and only then with `parts_missing` if its machine would still miss an original.
+- A recall is a swap, and its moves are never worked out again. Its approval is refused as any swap's is, then with `parts_missing` if its machine would still miss an original, and last with `home_changed` if it sends a part to a slot of its machine and that part isn't one of the machine's originals.
+- `home_changed` applies even if the part is in the machine already, or in that very slot. A home that was corrected to another slot of the same machine is no obstacle, and the part goes to the slot that the recall names.
 - An old recall may take a displaced part out of the home that it has since gone back to. That machine's missing list shows it.
 - A history lists the moves of approved swaps, including recalls. A move to where the part already was isn't listed, and nor is a registration or a correction.
 - A history is in the order in which the moves were made. Its `moved_at` is the swap's `closed_at`, which can tie or run backward if approvals overlap or the clock is set back.

@@ -75,7 +75,7 @@ A list is `{"items": […], "next": …}`, with up to 200 items, and no `next` o
 
 A refusal is `{"error": "…"}`, and these have a `code` too:
 - **422, wrong in itself:** `unknown_part`, `unknown_slot`, `wrong_type`, `part_named_twice`, `slot_named_twice`.
-- **409, in conflict with how things stand:** `slot_taken`, `on_loan`, `parts_missing`, `swap_closed`, `loan_ended`, `home_taken`, `same_home`, `name_taken`, `nothing_missing`, `too_many_moves`.
+- **409, in conflict with how things stand:** `slot_taken`, `on_loan`, `parts_missing`, `swap_closed`, `loan_ended`, `home_taken`, `same_home`, `name_taken`, `nothing_missing`, `too_many_moves`, `home_changed`.
 
 ## Recalls
 A plan sends each missing original to its home slot, and finds a place for each part that's in the way. NOTES.md has the rules. It has four lists, which are plain arrays with no pages, in order of part id, or slot id for `emptied`:
@@ -86,7 +86,7 @@ A plan sends each missing original to its home slot, and finds a place for each 
 
 Filing is refused with `nothing_missing` if the machine is whole, `on_loan` if an original is blocked, and `too_many_moves` if the plan has **over 500 moves**. For so large a job, make some of the moves by a plain swap first.
 
-A filed recall is a swap like any other, and its moves are never worked out again. If they're possible but would leave its machine missing an original, approval gets 409 `parts_missing`. Nothing moves, and it stays proposed.
+A filed recall is a swap like any other, and its moves are never worked out again. If they're possible but would leave its machine missing an original, approval gets 409 `parts_missing`. Failing that, it gets 409 `home_changed` if they send a part to one of the machine's slots, and a correction has since made that part a spare or another machine's. Either way nothing moves, and it stays proposed.
 
 ## Histories
 A part's history lists the moves that approved swaps and recalls have made of it, in the order in which they were made. It leaves out a move to where the part already was. Each entry has:
@@ -105,7 +105,7 @@ The first start on a database from before histories puts its moves in order, as 
 - *A recall's plan* brings all of the machine's originals into it, apart from those in another machine that's lent, which it lists as blocked. That each goes to its own slot is only tested.
 - *A plan does no harm.* It never takes another machine's original out of that machine. As long as the database's rules below hold, its moves are allowed as things stand, so it leaves lent machines alone.
 - *Filing a recall* proposes just the moves of a fresh plan for that machine and shelf, and only if nothing is blocked. `POST /swaps` never files a recall.
-- *A recall's approval* only succeeds if its machine passes a check for missing originals after the moves. No other swap gets that check. That the check finds what's missing isn't proved, but the database checks it too.
+- *A recall's approval* only succeeds if its machine passes two checks after the moves: for missing originals, and then for any part that was sent to it and isn't its original. No other swap gets those checks. That they find what they look for isn't proved, but the database checks both too.
 
 **Not proved:**
 - *Lending and returning,* including that a machine is only lent with all of its originals. The database checks those rules.
@@ -119,7 +119,7 @@ The first start on a database from before histories puts its moves in order, as 
 - A home only changes along with a new correction of that part, from that home to the new one. No correction is saved without its change, or ever edited or deleted.
 - A lent machine has all of its original parts in it, and is on only one loan. No part enters it, leaves it or moves inside it, and no correction gives it an original or takes one away.
 - A swap only becomes approved if, at that commit, each of its parts is where it was sent.
-- A recall only becomes approved if, at that commit, its machine has all of its originals in it. A swap's `recall_of` never changes.
+- A recall only becomes approved if, at that commit, its machine has all of its originals in it, and each part that it sends to that machine is one of them. A swap's `recall_of` never changes.
 - A swap is closed once and never deleted. Its moves are never deleted, and none is added once it's closed. A move is only edited to record where its part came from, once, at approval.
 - A move that takes its part somewhere else is entered in that part's history as its swap is approved. It's entered once, and the entry is never edited or deleted.
 - A loan is never deleted, and is only edited to end it, once.
@@ -136,5 +136,5 @@ The database doesn't know who is really calling, whether the recorded origin is 
 - *That a history has each move once, no others and no gaps.* Histories are compared with the same model, and tried with approvals that race on two real servers, with faults during an approval, and with a clock that's set back.
 - *Which parts a plan moves, where it sends the displaced ones, its order, and its `emptied` and `borrowed` lists.* Plans for generated collections are compared with a plain model of the rules, and on the server they're then filed and approved, and have to do just what they showed.
 - *That a swap is whole or untouched, and judged as of its approval,* which rests on its being one serializable transaction. `stet test --thorough` tries every single fault that the simulator has, such as a crash or a lost reply, during an approval, a loan, a return, a registration, a correction and the filing of a recall. It doesn't try every pair of faults.
-- *Races* between approvals, withdrawals, loans, returns, registrations, corrections and recalls, in a dozen or so orders each, and between two real servers on one database. A recall's approval is also held up while a swap, a registration or a correction leaves its machine short.
+- *Races* between approvals, withdrawals, loans, returns, registrations, corrections and recalls, in a dozen or so orders each, and between two real servers on one database. A recall's approval is also held up while a swap, a registration or a correction leaves its machine short, and while a correction gives its part away.
 - *That a database from before corrections opens,* and its homes can then be corrected. One from before recalls opens too, and none of its swaps is a recall. So does one from before histories, whose moves are then listed with no gaps, even if their times tie or run backward.

@@ -158,8 +158,8 @@ spec fn are_same_moves(moves: Moves, list: [Move]) -> Bool {
 }
 
 // Judges the moves by where the parts are now. If they can't all be made, or a recall would leave
-// its machine missing an original, the transaction is rolled back. The swap then stays proposed,
-// and may be approved later.
+// its machine missing an original or send it a part that isn't one, the transaction is rolled back.
+// The swap then stays proposed, and may be approved later.
 fn approve(curator: Curator, edit tx: Tx, id: SwapId) -> Swap {
   // Parts only move once this swap has been marked approved, and the moves are all of its own.
   claim before moving.make_moves(_, _, made) {
@@ -172,10 +172,10 @@ fn approve(curator: Curator, edit tx: Tx, id: SwapId) -> Swap {
   // An approval doesn't succeed unless the moves were made.
   claim if succeeds { moving.make_moves returned _ }
 
-  // Nor does a recall's, unless its machine is found whole after them. No other swap is held to
-  // that.
+  // Nor does a recall's, unless its machine is found whole after them, and to own each part that
+  // they sent to it. No other swap is held to that.
   claim if succeeds {
-    originals.check_none_missing returned _
+    (originals.check_none_missing returned _ and originals.check_all_belong returned _)
       or any find(id: found) returned swap { found == id and swap.summary.value.recall_of is none }
   }
 
@@ -183,6 +183,13 @@ fn approve(curator: Curator, edit tx: Tx, id: SwapId) -> Swap {
     moving.make_moves returned _
       and last find returned swap
       and swap.summary.value.recall_of == machine
+  }
+
+  claim before originals.check_all_belong(_, machine, ids) {
+    last originals.check_none_missing(_, whole) returned _
+      and whole == machine
+      and last moving.make_moves(_, _, made) returned _
+      and ids == made.keys()
   }
 
   (swaps, moves) = (access.swaps_for(curator), access.moves_for(curator))
@@ -194,11 +201,13 @@ fn approve(curator: Curator, edit tx: Tx, id: SwapId) -> Swap {
       select part.slot_id, part.shelf from {access.parts()} where part.id = swap_move.part_id)
     where swap_id = {id}
     """)
-  moving.make_moves(curator, edit tx, Map.of(swap.moves, move => (move.part_id, copy move.to)))
+  places = Map.of(swap.moves, move => (move.part_id, copy move.to))
+  moving.make_moves(curator, edit tx, places)
 
   // A recall's moves may be days old, so it's judged by what they have just left behind.
   if swap.summary.value.recall_of is some(machine) {
     originals.check_none_missing(edit tx, machine)
+    originals.check_all_belong(edit tx, machine, places.keys())
   }
 
   find(edit tx, swaps.read_only(), moves.read_only(), id)
