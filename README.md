@@ -103,7 +103,7 @@ The first start on a database from before histories puts its moves in order, as 
 - *Only an approval or a registration makes moves,* and neither succeeds without saving them. An approval makes all of its swap's moves and no others. A registration moves only the new part, to the place that was given.
 - *A correction* is allowed exactly when it changes the home, any new home exists, fits and is free, and neither home is in a lent machine. It's saved if it's allowed, and never otherwise: once, with the part, home and reason that were sent.
 - *A recall's plan* brings all of the machine's originals into it, apart from those in another machine that's lent, which it lists as blocked. That each goes to its own slot is only tested.
-- *A plan does no harm.* It never takes another machine's original out of that machine. As long as the database's rules below hold, its moves are allowed as things stand, so it leaves lent machines alone.
+- *A plan does no harm.* It never takes another machine's original out of that machine. As long as the database's rules below hold, it sends only the machine's own originals to it, and its moves are allowed as things stand, so it leaves lent machines alone.
 - *Filing a recall* proposes just the moves of a fresh plan for that machine and shelf, and only if nothing is blocked. `POST /swaps` never files a recall.
 - *A recall's approval* only succeeds if its machine passes two checks after the moves: for missing originals, and then for any part that was sent to it and isn't its original. No other swap gets those checks. That they find what they look for isn't proved, but the database checks both too.
 

@@ -109,6 +109,11 @@ pub fn Survey.plan(self, shelf: Name) -> Plan {
     }
   }
 
+  // It sends nothing else to the machine, so its approval isn't refused for that.
+  claim every id, to in result.moves {
+    if @is_sound() and @machine_at(to) == @machine { @belongs_to(id, @machine) }
+  }
+
   // An original is listed as blocked exactly when it's in another machine that's lent.
   claim every id: PartId { result.blocked.has(id) == @is_blocked(id) }
 
@@ -187,11 +192,15 @@ fn Survey.homing_originals(self, holders: Holders) -> Set<PartId> {
     if @displaced_original(holders, id) is some(displaced) { result.has(displaced) }
   }
 
+  claim every id in result { @is_missing(id) or @is_in_the_way(result, id) }
+
   var homing = Set<PartId>()
   var waiting = @layout.parts.keys().filter(id => @is_missing(id) and not @is_away(id))
   while waiting.pop() is some(id) {
     invariant every next in waiting { @may_go_home(next) }
     invariant every done in homing { @may_go_home(done) }
+    invariant every next in waiting { @is_missing(next) or @is_in_the_way(homing, next) }
+    invariant every done in homing { @is_missing(done) or @is_in_the_way(homing, done) }
     invariant every part, _ in @layout.parts {
       if @is_missing(part) and not @is_away(part) { homing.has(part) or waiting.has(part) }
     }
@@ -225,11 +234,23 @@ fn Survey.send_home(self, shelf: Name) -> Moves {
     if @is_missing(id) and not @is_away(id) { result.has(id) }
   }
 
+  claim every id, to in result {
+    if @machine_at(to) == @machine { @belongs_to(id, @machine) }
+  }
+
+  // It empties none of the machine's slots.
+  claim every id, _ in result {
+    if @host_of(id) == @machine {
+      any _, to in result { to.slot_id() == @slot_of(id) }
+    }
+  }
+
   holders = @holders()
   homing = @homing_originals(holders)
   var moves = Moves()
   for id in homing {
     invariant every part, to in moves { @is_sent_home(holders, homing, part, to) }
+    invariant every part, _ in moves { homing.has(part) or @is_in_the_way(homing, part) }
     invariant every done in homing {
       if not _rest.has(done) { moves.has(done) and @clears(holders, homing, moves, done) }
     }
@@ -260,6 +281,10 @@ fn Survey.refill(self, edit moves: Moves) {
     moves.get(id) == (old moves).get(id) or (old moves).get(id) is some(:shelf(_))
   }
 
+  claim every id, to in moves {
+    (old moves).get(id) == to or to is :slot(slot_id) and @is_emptied(old moves, slot_id)
+  }
+
   shelved = moves.keys().filter(id => moves[id] is :shelf(_)).sorted_by(id => id.value)
   var queues = shelved.reversed().group_by(id => copy @layout.parts[id].part_type)
   emptied = @emptied_by(moves)
@@ -272,6 +297,10 @@ fn Survey.refill(self, edit moves: Moves) {
 
     invariant every id: PartId {
       moves.get(id) == (old moves).get(id) or (old moves).get(id) is some(:shelf(_))
+    }
+
+    invariant every id, to in moves {
+      (old moves).get(id) == to or to is :slot(entered) and emptied.has(entered)
     }
 
     invariant every id, _ in old moves { moves.has(id) }

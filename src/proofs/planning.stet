@@ -12,6 +12,11 @@ spec fn Survey.may_go_home(self, id: PartId) -> Bool {
   @belongs_to(id, @machine) and if @is_sound() { not @is_away(id) and not @is_lent(@homes[id]) }
 }
 
+// The part is in the home of one of these.
+spec fn Survey.is_in_the_way(self, homing: Set<PartId>, id: PartId) -> Bool {
+  @slot_of(id) is some(slot_id) and any other in homing { @homes.get(other) == slot_id }
+}
+
 // A homing original goes to its home. Any other part that moves is in the way of one, and goes to a
 // shelf or to its own home, if that's free.
 spec fn Survey.is_sent_home(
