@@ -86,10 +86,27 @@ test "a request is only carried out if its token still works then" {
   })
 }
 
+test "a curator gets the admin's list of people, even those who are revoked" {
+  with_server(() => {
+    (cora, _) = (new_person("Cora", "curator"), new_person("Dee", "curator"))
+    (vic, _) = (new_person("Vic", "volunteer"), new_person("Wes", "volunteer"))
+    expect admin().delete("/accounts/5/token").status() == 204
+
+    list = cora.get("/accounts")
+    expect list.status() == 200 and list.body == admin().get("/accounts").body
+    expect list.json_at("items")
+      == `[{"id":2,"name":"Cora","role":"curator"},{"id":3,"name":"Dee","role":"curator"},`
+        + `{"id":4,"name":"Vic","role":"volunteer"},{"id":5,"name":"Wes","role":"volunteer"}]`
+    expect vic.get("/accounts").status() == 403
+
+    expect cora.post("/accounts/3/token", "").status() == 403
+    expect cora.delete("/accounts/3/token").status() == 403
+  })
+}
+
 test "only the admin manages accounts" {
   with_server(() => {
     for person in [new_person("vic", "volunteer"), new_person("cora", "curator")] {
-      expect person.get("/accounts").status() == 403
       expect person.post("/accounts", `{"name":"eve","role":"curator"}`).status() == 403
       expect person.post("/accounts/2/token", "").status() == 403
       expect person.delete("/accounts/2/token").status() == 403
