@@ -10,7 +10,7 @@ import ./museum {
 with scenarios
 
 fn set_up_volunteer(name: Str) -> Customer {
-  (volunteer, curator) = (new_person(name, "volunteer"), new_person("curator", "curator"))
+  (volunteer, curator) = (new_person(name, "volunteer"), new_person("the curator", "curator"))
   (machine, lent) = (new_machine("machine of {name}"), new_machine("lent for {name}"))
 
   // To try a request that names a slot, the test makes a new one by sending this again. It only
@@ -61,6 +61,7 @@ fn set_up_volunteer(name: Str) -> Customer {
       "POST /swaps/:id/reject",
     ],
     never_changes: [
+      ([volunteer, curator], "select id, name, role, token_hash::text from account"),
       ([volunteer], "select * from part"),
       ([volunteer], "select * from correction"),
       ([volunteer], "select * from loan"),
@@ -68,6 +69,7 @@ fn set_up_volunteer(name: Str) -> Customer {
       ([volunteer], "select * from swap where recall_of is not null"),
     ],
     never_sees: [
+      ([volunteer], "select name from account where role = 'curator'"),
       ([volunteer], "select borrower from loan"),
       ([volunteer], "select reason from correction"),
       ([volunteer], "select note from swap where recall_of is not null"),

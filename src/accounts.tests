@@ -1,6 +1,6 @@
 import json
 import tasks
-import server/scenarios { anonymous, wait }
+import server/scenarios { TestClient, anonymous, wait }
 import server/test_db
 import ./museum { new_person, admin, with_server, with_token }
 
@@ -50,6 +50,7 @@ test "a curator who's revoked while sending a loan doesn't lend the machine" {
 // has proposed a swap and lent the press, and the loom misses an original.
 const requests: List<(Text, Text, Text)> = [
   ("GET", "/me", "\{}"),
+  ("GET", "/accounts", "\{}"),
   ("GET", "/parts/1", "\{}"),
   ("POST", "/swaps", `{"moves":[{"part_id":1,"to":{"shelf":"C"}}]}`),
   ("POST", "/swaps/1/withdraw", "\{}"),
@@ -101,6 +102,50 @@ test "a curator gets the admin's list of people, even those who are revoked" {
 
     expect cora.post("/accounts/3/token", "").status() == 403
     expect cora.delete("/accounts/3/token").status() == 403
+  })
+}
+
+// Each name that a curator finds in the list of people, reading it one to a page.
+fn names_known_to(curator: TestClient) -> Map<Int, Text> {
+  var names = Map<Int, Text>(), path: Text = "/accounts?limit=1"
+  loop {
+    reply = curator.get(path)
+    expect reply.status() == 200
+    names[reply.int_at("items.0.id")] = reply.text_at("items.0.name")
+    next = json.parse(reply.body).at("next").opt_text() else return names
+    path = "/accounts?limit=1&after={next}"
+  }
+}
+
+test "a curator can put a name to everyone whom the register names" {
+  museum.with_hall(hall => {
+    (dee, wes) = (new_person("dee", "curator"), new_person("wes", "volunteer"))
+    for person in [admin(), dee] {
+      swap = museum.created(museum.propose(wes, [(hall.spare, :shelf("B"))]))
+      expect person.post("/swaps/{swap}/approve", "").status() == 200
+      for home in [none, some(hall.loom_slot)] {
+        _ = museum.created(museum.correct(person, hall.loom_valve, home))
+      }
+
+      loan = museum.created(person.post("/loans", `{"machine_id":1,"borrower":"Mill"}`))
+      expect person.post("/loans/{loan}/return", "").status() == 200
+    }
+
+    for id in [4, 5] {
+      expect admin().delete("/accounts/{id}/token").status() == 204
+    }
+
+    var names = names_known_to(hall.cora)
+    names[1] = "admin"  // README.md gives this id.
+    named = test_db.rows("""
+      select id, name from account where id in (
+        select proposed_by from swap union select closed_by from swap
+        union select corrected_by from correction union select lent_by from loan)
+      """)
+    expect named.size == 3
+    for person in named {
+      expect person[0]?.to_int() is some(id) and names.get(id) == person[1]
+    }
   })
 }
 
