@@ -23,6 +23,7 @@
 17. A part's history has each move that was made exactly once, and no others.
 18. A history has no gaps: each entry starts where the one before it ended, and the last ends where the part is now.
 19. A recall never brings a part into its machine unless it's that machine's original at the moment of approval, even if a correction is sent at the same moment.
+20. A volunteer can't look up other people, and a curator can't add an account, or get or revoke anyone's token.
 
 ## Other rules
 - An original is "back in" its machine if it's in any of that machine's slots. If two of its own valves have changed places, neither is missing.
@@ -63,5 +64,5 @@
 - Apart from a part's home, machines, slots and parts can't be edited or deleted. A lost part can be moved to a shelf with a label such as "lost".
 - A swap has 1 to 500 moves, and a note of up to 2,000 characters. A name or a label has up to 200, and can't be blank.
 - An account has one token at a time, which doesn't expire, and its role never changes. Revoking a token leaves the account's proposals open.
-- A swap, a loan or a correction names people by their account's id, and only the admin can look up who that is.
+- A swap, a loan or a correction names people by their account's id, and curators can look up who that is. The list doesn't say whose token is revoked.
 - `GET /healthz` says that the server is up, even if the database is down.

@@ -47,7 +47,8 @@ A curator may do all that a volunteer may, and the admin all that a curator may.
 | Route | Who | What it takes or gives |
 |-|-|-|
 | `GET /me` | volunteer | The caller's account |
-| `GET /accounts`, `POST /accounts` | admin | `name`, and a `role` of `volunteer` or `curator` |
+| `GET /accounts` | curator | Each person's `id`, `name` and `role`, even if their token is revoked. The admin isn't listed, and **has the id 1** |
+| `POST /accounts` | admin | `name`, and a `role` of `volunteer` or `curator` |
 | `POST /accounts/:id/token`, `DELETE /accounts/:id/token` | admin | Replaces or revokes the account's token. A token is shown once |
 | `GET /machines`, `GET /machines/:id` | volunteer | Each says whether it `is_on_loan` |
 | `POST /machines` | curator | `name` |
@@ -129,7 +130,7 @@ The first start on a database from before histories puts its moves in order, as 
 The database doesn't know who is really calling, whether the recorded origin is true, or that a part which moves has a swap. So another program could move a part that isn't in a lent machine, change a loose spare's type, call a new swap a recall, add a move to a swap that's still proposed, or enter a move in a history though it moved nothing. It could also save a shelf's label that's blank or too long, and any request that reads that row then gets a 500.
 
 **Only tested:**
-- *Who may do what.* Every route, including any that's added later, is tried as a volunteer against others' swaps and the curators' routes.
+- *Who may do what.* Every route, including any that's added later, is tried as a volunteer against others' swaps and the curators' routes, and as a curator against accounts and their tokens.
 - *That a revoked token stops working, even for a request that's on its way.* Each kind of caller is tried with its token revoked or replaced halfway through a request. package.stet stops a route from taking one of the library's callers, which wouldn't notice.
 - *What stays private.* A scene is played with two different borrowers, another with two different proposals, a third with one move made for two proposers with different notes, and a fourth with two reasons for a correction, and an outsider's replies have to be identical. A plain test checks that a token isn't logged, shown again or stored with its account.
 - *The list of missing parts, each swap's record, each part's list of corrections, and that valid requests are accepted.* Generated days at the museum are compared with a plain model of the spec, and a search looks for requests that get a 500.

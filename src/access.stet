@@ -117,6 +117,7 @@ pub Admin is verbs.Caller<Bearer> {
 
 pub type Accounts {}
 pub type AccountId = Id<Accounts>
+pub data Account is Json, Row { id: AccountId, name: Text, role: Role }
 
 Accounts is tables.OfMember {
   name = "account"
@@ -129,6 +130,11 @@ pub Accounts is row_ids.Table {
 }
 
 pub fn own_account(member: Member) -> sql.Rows<Accounts> { Accounts.readable(member.by.owner()) }
+
+// The accounts that the admin manages, without their tokens' hashes.
+pub fn people_for(curator: Curator) -> sql.Rows<Account> {
+  "select id, name, role from {Accounts.whole().for_staff(curator.staff)} where role <> 'admin'"
+}
 
 // This leaves out the admin's own account, since a stored token for it would outlast a change of
 // ADMIN_TOKEN.

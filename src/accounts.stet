@@ -1,13 +1,12 @@
-// The admin adds volunteers and curators, and hands out their tokens.
+// The admin adds volunteers and curators, and hands out their tokens. Curators can list them.
 import error
 import json { Json }
-import sql { Row }
 import server/auth
 import server/db { Page, Tx }
 import server/http { Created }
 import server/row
 import server/verbs { Verbs }
-import ./access { AccountId, Admin, Bearer, Member, Role }
+import ./access { Account, AccountId, Admin, Bearer, Curator, Member, Role }
 import ./fields { Name, Paging }
 
 pub fn add_routes(edit router: http.Router<Bearer>) {
@@ -20,14 +19,12 @@ pub fn add_routes(edit router: http.Router<Bearer>) {
   router.change("DELETE /accounts/:id/token", revoke_token)
 }
 
-data Account is Json, Row { id: AccountId, name: Text, role: Role }
-
 fn show_own_account(member: Member) -> Account {
   error.found(db.one<Account>("select * from {access.own_account(member)}"))
 }
 
-fn list_accounts(admin: Admin, paging: Paging) -> Page<Account> {
-  db.page<Account>(access.managed_accounts(admin), "id", paging.page())
+fn list_accounts(curator: Curator, paging: Paging) -> Page<Account> {
+  db.page<Account>(access.people_for(curator), "id", paging.page())
 }
 
 data NewAccount is Json { name: Name, role: Role }
