@@ -1,5 +1,5 @@
 import tasks
-import server/scenarios
+import server/scenarios { kill, start }
 import server/test_db
 import ./layout { Place }
 import ./museum {
@@ -88,6 +88,51 @@ test "an old loan's return doesn't end a later one" {
 
     expect hall.lend(99).status() == 404
     expect hall.cora.post("/loans/99/return", "").status() == 404
+  })
+}
+
+test "a loan names whoever ended it, for good" {
+  with_hall(hall => {
+    dee = museum.new_person("dee", "curator")
+    loan = hall.lend(hall.loom)
+    expect loan.json_at("returned_by") == "null"
+    expect hall.cora.get("/loans").json_at("items") == "[{loan.body}]"
+
+    path = "/loans/{created(loan)}/return"
+    ended = dee.post(path, "")
+    expect ended.int_at("lent_by") == hall.cora.get("/me").int_at("id")
+    expect ended.int_at("returned_by") == dee.get("/me").int_at("id")
+    expect hall.cora.get("/loans").json_at("items") == "[{ended.body}]"
+
+    expect is_refusal(hall.cora.post(path, ""), 409, "loan_ended")
+    kill()
+    start([])
+    expect hall.cora.get("/loans").json_at("items") == "[{ended.body}]"
+  })
+}
+
+const migrations_before_returned_by = 53
+
+const old_loans: Sql = """
+  insert into loan (machine_id, borrower, lent_by, lent_at)
+  values (1, 'Mill', 2, '2027-01-04Z'), (2, 'Forge', 2, '2027-01-05Z');
+  update loan set returned_at = '2027-01-06Z' where id = 1
+  """
+
+test "a database from before returned_by opens, and only later returns name anyone" {
+  museum.with_old_rows(migrations_before_returned_by, [museum.hall_rows, old_loans], () => {
+    dee = museum.new_person("dee", "curator")
+    ended = `{"id":1,"machine_id":1,"borrower":"Mill","lent_by":2,`
+      + `"lent_at":"2027-01-04T00:00:00.000Z","returned_at":"2027-01-06T00:00:00.000Z",`
+      + `"returned_by":null}`
+    out = `{"id":2,"machine_id":2,"borrower":"Forge","lent_by":2,`
+      + `"lent_at":"2027-01-05T00:00:00.000Z","returned_at":null,"returned_by":null}`
+    expect dee.get("/loans").json_at("items") == "[{ended},{out}]"
+
+    expect is_refusal(dee.post("/loans/1/return", ""), 409, "loan_ended")
+    second = dee.post("/loans/2/return", "")
+    expect second.int_at("returned_by") == dee.get("/me").int_at("id")
+    expect dee.get("/loans").json_at("items") == "[{ended},{second.body}]"
   })
 }
 
