@@ -140,7 +140,8 @@ test "a curator can put a name to everyone whom the register names" {
     named = test_db.rows("""
       select id, name from account where id in (
         select proposed_by from swap union select closed_by from swap
-        union select corrected_by from correction union select lent_by from loan)
+        union select corrected_by from correction union select lent_by from loan
+        union select returned_by from loan)
       """)
     expect named.size == 3
     for person in named {

@@ -393,6 +393,26 @@ pub Migrations is db.Schema {
             where home.id = part.home_slot_id and home.machine_id = new.recall_of))
         """,
     ).ignorable(),
+
+    // A loan names whoever ends it, unless it ended before this. `loan_only_ends_once` then keeps
+    // that as it is.
+    db.step("add_returned_by", "alter table loan add returned_by bigint references account")
+      .ignorable(),
+    db_rules.on_insert(
+      "loan_begins_unreturned",
+      "loan",
+      "new.returned_at is null and new.returned_by is null",
+    ).ignorable(),
+
+    // An older build names nobody, so with this rule it can't end a loan.
+    db_rules.on_update(
+      "loan_is_ended_by_a_curator",
+      "loan",
+      """
+        new.returned_at is null or exists (
+          select 1 from account where id = new.returned_by and role in ('curator', 'admin'))
+        """,
+    ),
   ]
 }
 

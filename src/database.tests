@@ -162,7 +162,7 @@ test "a proposal can't be rewritten as it's closed" {
 
 const lend: Sql = "insert into loan (machine_id, borrower, lent_by) values (1, 'Mill', 1)"
 const lend_press: Sql = "insert into loan (machine_id, borrower, lent_by) values (2, 'Mill', 1)"
-const end_loans: Sql = "update loan set returned_at = now()"
+const end_loans: Sql = "update loan set returned_at = now(), returned_by = 1"
 
 test "a lent machine has all of its originals, and one loan" {
   rule = "lent_machine_has_its_originals"
@@ -476,7 +476,7 @@ const ways_to_free_an_id: [(Str, Sql, Sql)] = [
     "delete from correction where id = 1",
     "update correction set id = 10 where id = 1",
   ),
-  ("loan", "delete from loan", "update loan set id = 10, returned_at = now()"),
+  ("loan", "delete from loan", "update loan set id = 10, returned_at = now(), returned_by = 1"),
   ("machine", "delete from machine where id = 9", "update machine set id = 10 where id = 9"),
   ("part", "delete from part where id = 9", "update part set id = 10 where id = 9"),
   ("slot", "delete from slot where id = 9", "update slot set id = 10 where id = 9"),
@@ -521,12 +521,44 @@ test "a loan is never deleted or edited, and ends once" {
   museum.with_rows([collection, lend], () => {
     expect_refused("loan_is_never_forgotten", ["delete from loan"])
     expect_refused(rule, ["update loan set machine_id = 2"])
-    expect_refused(rule, ["update loan set borrower = 'Forge', returned_at = now()"])
+    expect_refused(rule, [
+      "update loan set borrower = 'Forge', returned_at = now(), returned_by = 1",
+    ])
 
     expect refusal([end_loans]) is none
     expect_refused(rule, ["update loan set returned_at = null"])
     expect_refused(rule, [end_loans])
     expect_refused("loan_is_never_forgotten", ["delete from loan"])
+  })
+}
+
+const staff: Sql = """
+  insert into account (id, name, role) values (2, 'Vic', 'volunteer'), (3, 'Cora', 'curator')
+  """
+
+test "a loan only ends by naming a curator or the admin, and names nobody until then" {
+  museum.with_rows([collection, lend, staff], () => {
+    rule = "loan_is_ended_by_a_curator"
+    expect_refused(rule, ["update loan set returned_at = now()"])
+    expect_refused(rule, ["update loan set returned_at = now(), returned_by = 2"])
+    expect_refused("loan_only_ends_once", ["update loan set returned_by = 3"])
+
+    begun_wrongly: [Sql] = [
+      "insert into loan (machine_id, borrower, lent_by, returned_at) values (2, 'Mill', 1, now())",
+      "insert into loan (machine_id, borrower, lent_by, returned_by) values (2, 'Mill', 1, 3)",
+    ]
+    for insert in begun_wrongly { expect_refused("loan_begins_unreturned", [insert]) }
+
+    expect refusal(["update loan set returned_at = now(), returned_by = 3"]) is none
+    expect_refused("loan_only_ends_once", ["update loan set returned_by = 1"])
+    expect_refused("loan_only_ends_once", ["update loan set returned_by = null"])
+  })
+}
+
+test "nobody can be named later for a loan that ended before returned_by" {
+  inserts: [Sql] = [collection, lend, "update loan set returned_at = now()"]
+  museum.with_old_rows(museum.migrations_before_returned_by, inserts, () => {
+    expect_refused("loan_only_ends_once", ["update loan set returned_by = 1"])
   })
 }
 

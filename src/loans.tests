@@ -111,8 +111,6 @@ test "a loan names whoever ended it, for good" {
   })
 }
 
-const migrations_before_returned_by = 53
-
 const old_loans: Sql = """
   insert into loan (machine_id, borrower, lent_by, lent_at)
   values (1, 'Mill', 2, '2027-01-04Z'), (2, 'Forge', 2, '2027-01-05Z');
@@ -120,7 +118,7 @@ const old_loans: Sql = """
   """
 
 test "a database from before returned_by opens, and only later returns name anyone" {
-  museum.with_old_rows(migrations_before_returned_by, [museum.hall_rows, old_loans], () => {
+  museum.with_old_rows(museum.migrations_before_returned_by, [museum.hall_rows, old_loans], () => {
     dee = museum.new_person("dee", "curator")
     ended = `{"id":1,"machine_id":1,"borrower":"Mill","lent_by":2,`
       + `"lent_at":"2027-01-04T00:00:00.000Z","returned_at":"2027-01-06T00:00:00.000Z",`
@@ -175,12 +173,14 @@ test "when a machine is lent twice at once, only one loan is made" {
   })
 }
 
-test "when a loan is returned twice at once, it ends once" {
+test "when a loan is returned twice at once, it ends once, and names the one who ended it" {
   with_hall(hall => {
+    (curators, ids) = ([hall.cora, museum.admin()], [2, 1])
     path = "/loans/{created(hall.lend(hall.loom))}/return"
-    replies = simulate(only: [], () => tasks.map_index(2, _ => hall.cora.post(path, "")))
-    expect replies.any(reply => reply.status() == 200)
-    expect replies.any(reply => is_refusal(reply, 409, "loan_ended"))
+    replies = simulate(only: [], () => tasks.map_index(2, at => curators[at].post(path, "")))
+    winner = replies.find_where(reply => reply.status() == 200) else panic("neither ended it")
+    expect is_refusal(replies[1 - winner], 409, "loan_ended")
+    expect hall.cora.get("/loans").int_at("items.0.returned_by") == ids[winner]
   })
 }
 
@@ -219,7 +219,7 @@ test "whatever fails while a machine is returned, a retry ends its loan" {
     if reply.end is :status(200) { expect loans_out() == 0 }
 
     expect cora.post(path, "").status() == 200
-    expect loans_out() == 0
+    expect loans_out() == 0 and test_db.rows("select returned_by from loan") == [[some("2")]]
   })
 }
 

@@ -18,6 +18,8 @@ pub fn with_rows(inserts: [Sql], scene: fn()) {
   with_old_rows(database.Migrations.steps.size, inserts, scene)
 }
 
+pub const migrations_before_returned_by = 53
+
 // Adds the rows after only so many migrations. The server runs the rest as it starts.
 pub fn with_old_rows(migrations: Int, inserts: [Sql], scene: fn()) {
   test_db.run(
