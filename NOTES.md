@@ -24,6 +24,7 @@
 18. A history has no gaps: each entry starts where the one before it ended, and the last ends where the part is now.
 19. A recall never brings a part into its machine unless it's that machine's original at the moment of approval, even if a correction is sent at the same moment.
 20. A volunteer can't look up other people, and a curator can't add an account, or get or revoke anyone's token.
+21. Whoever ends a loan is named on it, for good. Only a loan that ended before this was recorded names nobody.
 
 ## Other rules
 - An original is "back in" its machine if it's in any of that machine's slots. If two of its own valves have changed places, neither is missing.

@@ -3,7 +3,7 @@
 An HTTP service on Postgres that tracks curator-approved part swaps between a museum's vintage machines, and clears a machine for loan only when its original parts are in it.
 
 ## Running it
-Build it with `stet build`, which writes tmp/main. It needs Postgres 14 or later, and creates its own tables. Any number of copies can share the database.
+Build it with `stet build`, which writes tmp/main. It needs Postgres 14 or later, and creates its own tables. Any number of copies can share the database. Stop any build from before `returned_by` when you upgrade: it can't name who ends a loan, so its returns then get a 500, and change nothing.
 
     export DATABASE_URL=postgres://museum@localhost/museum
     export ADMIN_TOKEN=$(openssl rand -hex 16)
@@ -68,7 +68,7 @@ A curator may do all that a volunteer may, and the admin all that a curator may.
 | `POST /swaps/:id/reject` | curator | |
 | `POST /swaps/:id/withdraw` | its proposer | |
 | `POST /loans` | curator | `machine_id`, `borrower` |
-| `POST /loans/:id/return` | curator | |
+| `POST /loans/:id/return` | curator | Sets its `returned_at`, and names the caller as `returned_by`. That's null while the machine is out, and for a loan that an older build ended |
 | `GET /loans` | curator | Filter by `machine_id`, or by `status`: `out` or `returned` |
 | `GET /healthz` | anyone | |
 
@@ -95,7 +95,7 @@ A part's history lists the moves that approved swaps and recalls have made of it
 - `moved_at`, which is the swap's `closed_at`.
 - The swap's `swap_id`, `note` and `proposed_by`. **For a volunteer these are null unless the swap is their own,** since only curators learn what someone else has proposed.
 
-The first start on a database from before histories puts its moves in order, as NOTES.md says. An older build can go on serving, and its approvals are listed too.
+The first start on a database from before histories puts its moves in order, as NOTES.md says. If an older build goes on serving, its approvals are listed too.
 
 ## What's proved, checked and tested
 **Proved,** by the claims in src/layout.stet, moving.stet, swaps.stet, parts.stet, corrections.stet, planning.stet, recalls.stet and main.stet:
@@ -123,14 +123,15 @@ The first start on a database from before histories puts its moves in order, as 
 - A recall only becomes approved if, at that commit, its machine has all of its originals in it, and each part that it sends to that machine is one of them. A swap's `recall_of` never changes.
 - A swap is closed once and never deleted. Its moves are never deleted, and none is added once it's closed. A move is only edited to record where its part came from, once, at approval.
 - A move that takes its part somewhere else is entered in that part's history as its swap is approved. It's entered once, and the entry is never edited or deleted.
-- A loan is never deleted, and is only edited to end it, once.
+- A loan is never deleted, and is only edited to end it, once. That edit has to name who ended it, and nobody is named before then.
 - No account, machine, slot, part, swap, loan or correction is deleted or given another id.
-- Whoever is named as approving or rejecting a swap, lending a machine or correcting a home is a curator or the admin. Whoever is named as withdrawing a swap proposed it.
+- Whoever is named as approving or rejecting a swap, lending a machine, ending a loan or correcting a home is a curator or the admin. Whoever is named as withdrawing a swap proposed it.
 
 The database doesn't know who is really calling, whether the recorded origin is true, or that a part which moves has a swap. So another program could move a part that isn't in a lent machine, change a loose spare's type, call a new swap a recall, add a move to a swap that's still proposed, or enter a move in a history though it moved nothing. It could also save a shelf's label that's blank or too long, and any request that reads that row then gets a 500.
 
 **Only tested:**
 - *Who may do what.* Every route, including any that's added later, is tried as a volunteer against others' swaps and the curators' routes, and as a curator against accounts and their tokens.
+- *That the person who's named as ending a loan is the one who sent the return,* even if two send it at once.
 - *That a revoked token stops working, even for a request that's on its way.* Each kind of caller is tried with its token revoked or replaced halfway through a request. package.stet stops a route from taking one of the library's callers, which wouldn't notice.
 - *What stays private.* A scene is played with two different borrowers, another with two different proposals, a third with one move made for two proposers with different notes, and a fourth with two reasons for a correction, and an outsider's replies have to be identical. A plain test checks that a token isn't logged, shown again or stored with its account.
 - *The list of missing parts, each swap's record, each part's list of corrections, and that valid requests are accepted.* Generated days at the museum are compared with a plain model of the spec, and a search looks for requests that get a 500.
@@ -138,4 +139,4 @@ The database doesn't know who is really calling, whether the recorded origin is 
 - *Which parts a plan moves, where it sends the displaced ones, its order, and its `emptied` and `borrowed` lists.* Plans for generated collections are compared with a plain model of the rules, and on the server they're then filed and approved, and have to do just what they showed.
 - *That a swap is whole or untouched, and judged as of its approval,* which rests on its being one serializable transaction. `stet test --thorough` tries every single fault that the simulator has, such as a crash or a lost reply, during an approval, a loan, a return, a registration, a correction and the filing of a recall. It doesn't try every pair of faults.
 - *Races* between approvals, withdrawals, loans, returns, registrations, corrections and recalls, in a dozen or so orders each, and between two real servers on one database. A recall's approval is also held up while a swap, a registration or a correction leaves its machine short, and while a correction gives its part away.
-- *That a database from before corrections opens,* and its homes can then be corrected. One from before recalls opens too, and none of its swaps is a recall. So does one from before histories, whose moves are then listed with no gaps, even if their times tie or run backward.
+- *That a database from before corrections opens,* and its homes can then be corrected. One from before recalls opens too, and none of its swaps is a recall. So does one from before histories, whose moves are then listed with no gaps, even if their times tie or run backward. In one from before `returned_by`, the loans are as they were, and only later returns name anyone.

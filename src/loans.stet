@@ -24,6 +24,7 @@ data Loan is Row {
   lent_by: AccountId,
   lent_at: Moment,
   returned_at: Moment?,
+  returned_by: AccountId?,  // It's also none for a loan that ended before this was recorded.
 }
 
 Loan is Json { writes_null = true }
@@ -65,7 +66,7 @@ fn record_return(curator: Curator, edit tx: Tx, id: LoanId) -> Loan {
     fail error.conflict("that loan has ended already", code: "loan_ended")
   }
 
-  row.required(
-    tx.execute_one<Loan>("update {loans} set returned_at = now() where id = {id} returning *")
-  )
+  row.required(tx.execute_one<Loan>("""
+    update {loans} set returned_at = now(), returned_by = {curator.id} where id = {id} returning *
+    """))
 }
