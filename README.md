@@ -72,7 +72,9 @@ A curator may do all that a volunteer may, and the admin all that a curator may.
 | `GET /loans` | curator | Filter by `machine_id`, or by `status`: `out` or `returned` |
 | `GET /healthz` | anyone | |
 
-A list is `{"items": […], "next": …}`, with up to 200 items, and no `next` on its last page. Pass `next` as `?after=` for the rest, and `?limit=` for fewer. A write that's sent again with the same `Idempotency-Key` header within a day gets the first reply, apart from a new token. If that reply was over 1 MiB, the repeat gets 409 `already_done`.
+A list is `{"items": […], "next": …}`, with up to 200 items, and no `next` on its last page. Pass `next` as `?after=` for the rest, and `?limit=` for fewer.
+
+A write can be repeated with the same `Idempotency-Key` header. **Only one that was carried out gets its first reply,** and isn't done again. That lasts for a day, and doesn't apply to a new token. If the reply was over 1 MiB, the repeat gets 409 `already_done`. **A write that was refused is judged afresh when it's repeated.** So an approval that got `slot_taken` moves its parts if it's sent again once the slot is free.
 
 A refusal is `{"error": "…"}`, and these have a `code` too:
 - **422, wrong in itself:** `unknown_part`, `unknown_slot`, `wrong_type`, `part_named_twice`, `slot_named_twice`.

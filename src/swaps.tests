@@ -180,6 +180,23 @@ test "when a swap is approved and withdrawn at once, only one of those happens" 
   })
 }
 
+test "a repeat is judged afresh if the write was refused, and gets the first reply if it was made" {
+  with_hall(hall => {
+    path = "/swaps/{hall.propose([(hall.spare, in_slot(hall.loom_slot))])}/approve"
+    cora = hall.cora.with_header("idempotency-key", "g1")
+    expect is_refusal(cora.post(path, ""), 409, "slot_taken")
+
+    expect hall.swap([(hall.loom_valve, :shelf("Bench"))]).status() == 200
+    made = cora.post(path, "")
+    expect made.status() == 200 and place_of(hall.spare) == in_slot(hall.loom_slot)
+
+    expect hall.swap([(hall.spare, :shelf("Store"))]).status() == 200
+    again = cora.post(path, "")
+    expect again.status() == 200 and again.body == made.body
+    expect place_of(hall.spare) == :shelf("Store")
+  })
+}
+
 test "whatever fails during an approval, the swap is whole or untouched, and a retry finishes it" {
   set_time_limit(5m)
   with_hall(hall => {
