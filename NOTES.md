@@ -64,6 +64,7 @@
 - Machines' names are unique, and so are the names of one machine's slots, going by their exact spelling. Parts' and people's needn't be.
 - Apart from a part's home, machines, slots and parts can't be edited or deleted. A lost part can be moved to a shelf with a label such as "lost".
 - A swap has 1 to 500 moves, and a note of up to 2,000 characters. A name or a label has up to 200, and can't be blank.
+- No name, type, label, note or reason can hold a NUL, even in a query. It gets a 400 that names the field, just where text that's too long would.
 - An account has one token at a time, which doesn't expire, and its role never changes. Revoking a token leaves the account's proposals open.
 - A swap, a loan or a correction names people by their account's id, and curators can look up who that is. The list doesn't say whose token is revoked.
 - `GET /healthz` says that the server is up, even if the database is down.

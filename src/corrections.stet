@@ -8,7 +8,7 @@ import server/http { Created }
 import server/row
 import server/verbs { Verbs }
 import ./access { AccountId, Bearer, CorrectionId, Curator, PartId, PartRow, SlotId }
-import ./fields { Paging }
+import ./fields { Paging, Storable }
 import ./layout
 import ./moving
 import ./parts
@@ -38,7 +38,7 @@ fn list_corrections(curator: Curator, edit tx: Tx, id: PartId, paging: Paging) -
   tx.page<Correction>(rows, "id", paging.page())
 }
 
-type Reason = Text
+type Reason = Storable
   where it.char_count() <= 2_000 and not unicode.trim(it).is_empty(),
     "must have 1 to 2,000 characters, and not be blank"
 

@@ -14,7 +14,7 @@ import ./moving
 import ./originals { FoundIn, Missing, NamedSlot }
 import ./parts { Part }
 import ./planning { Plan, Survey }
-import ./swaps { MoveList, NewMove, Proposal, Swap }
+import ./swaps { MoveList, NewMove, Note, Proposal, Swap }
 
 pub fn add_routes(edit router: http.Router<Bearer>) {
   // A plan is worked out whole, however large the machine is.
@@ -75,11 +75,7 @@ data ShownPlan is Json {
   borrowed: List<Part>,
 }
 
-// Elsewhere the database refuses a NUL as it's saved, but these may never get that far.
-type Label = Name where not it.contains("\0"), "can't hold a NUL"
-type Note = swaps.Note where not it.contains("\0"), "can't hold a NUL"
-
-data PlanQuery is http.Query { shelf: Label }
+data PlanQuery is http.Query { shelf: Name }
 
 fn show_plan(_: Curator, edit tx: Tx, id: MachineId, query: PlanQuery) -> ShownPlan {
   stock = load_stock(edit tx, id)
@@ -105,7 +101,7 @@ fn show_plan(_: Curator, edit tx: Tx, id: MachineId, query: PlanQuery) -> ShownP
   }
 }
 
-data NewRecall is Json { shelf: Label, note: Note = "" }
+data NewRecall is Json { shelf: Name, note: Note = "" }
 
 fn file_recall(curator: Curator, edit tx: Tx, id: MachineId, new: NewRecall) -> Created<Swap> {
   // It files just the moves of a fresh plan for this machine and shelf, as this machine's recall.
