@@ -1,7 +1,7 @@
 # Notes
 
 ## Open questions about the spec
-- **May a volunteer read why someone else's swap moved a part?** The ticket gives a history's `swap_id`, `note` and `proposed_by` to anyone who's signed in. But rule 9 says that only curators learn what someone else has proposed, and the ticket doesn't lift it. A recall's note may also name a borrower, as in "For the Mill". So a volunteer sees every move, with its places and time, but those three are null unless the swap is their own. The alternative is to exempt approved swaps from rule 9, which would also show the notes that were written while they were private.
+None.
 
 ## What must always hold
 1. Every part is in exactly one place: on a shelf, or in one slot that it fits.
@@ -55,8 +55,9 @@
 - Filing a recall works its plan out afresh, and is refused for the first of these: bad input, an unknown machine, `nothing_missing`, `on_loan` if an original is blocked, and `too_many_moves`.
 - A recall is a swap, and its moves are never worked out again. Its approval is refused as any swap's is, then with `parts_missing` if its machine would still miss an original, and last with `home_changed` if it sends a part to a slot of its machine and that part isn't one of the machine's originals.
 - `home_changed` applies even if the part is in the machine already, or in that very slot. A home that was corrected to another slot of the same machine is no obstacle, and the part goes to the slot that the recall names.
-- An old recall may take a displaced part out of the home that it has since gone back to. That machine's missing list shows it.
+- An old recall may take a displaced part out of the home that it has since gone back to, or been given. That machine's missing list shows it.
 - A history lists the moves of approved swaps, including recalls. A move to where the part already was isn't listed, and nor is a registration or a correction.
+- A volunteer sees every move in a history, with its places and time, but gets null for `swap_id`, `note` and `proposed_by` unless the swap is their own.
 - A history is in the order in which the moves were made. Its `moved_at` is the swap's `closed_at`, which can tie or run backward if approvals overlap or the clock is set back.
 - Moves from before histories were kept have no recorded order. They go by `closed_at` and then by swap, unless that would leave a gap. Then they're put in an order that leaves none, working back from where the part is and trying the latest move first.
 - Only registered parts count. A machine with empty slots, or with no registered originals, can be lent.
@@ -67,4 +68,5 @@
 - No name, type, label, note or reason can hold a NUL, even in a query. It gets a 400 that names the field, just where text that's too long would.
 - An account has one token at a time, which doesn't expire, and its role never changes. Revoking a token leaves the account's proposals open.
 - A swap, a loan or a correction names people by their account's id, and curators can look up who that is. The list doesn't say whose token is revoked.
+- A repeat gets the first reply just as it was sent. So for a day after an upgrade, one that an older build first answered shows its loan with no `returned_by`.
 - `GET /healthz` says that the server is up, even if the database is down.
