@@ -138,6 +138,7 @@ fn Survey.blocked(self) -> List<PartId> {
 
 fn in_order(moves: Moves) -> Moves {
   claim every id: PartId { result.get(id) == moves.get(id) }
+  claim every id: PartId { result.has(id) == moves.has(id) }
 
   Map.of(moves.keys().sorted_by(id => id.value), id => (id, copy moves[id]))
 }
@@ -281,12 +282,19 @@ fn Survey.refill(self, edit moves: Moves) {
     moves.get(id) == (old moves).get(id) or (old moves).get(id) is some(:shelf(_))
   }
 
+  claim every id: PartId { moves.has(id) == (old moves).has(id) }
   claim every id, to in moves {
     (old moves).get(id) == to or to is :slot(slot_id) and @is_emptied(old moves, slot_id)
   }
 
   shelved = moves.keys().filter(id => moves[id] is :shelf(_)).sorted_by(id => id.value)
   var queues = shelved.reversed().group_by(id => copy @layout.parts[id].part_type)
+  prove every part_type, queue in queues {  // This saves the prover a long search.
+    every id in queue {
+      shelved.has(id) and @layout.parts.get(id)?.part_type == part_type
+    }
+  }
+
   emptied = @emptied_by(moves)
   for at, slot_id in emptied {
     invariant every part_type, queue in queues {
