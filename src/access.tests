@@ -30,14 +30,14 @@ fn set_up_volunteer(name: Str) -> Customer {
     museum.propose(volunteer, [(part, :shelf("A"))]),
   ]
   for swap in home_and_back {
-    expect curator.post("/swaps/{created(swap)}/approve", "").status() == 200
+    expect museum.approve(curator, created(swap)).status() == 200
   }
 
   history = "/parts/{part}/history"
   _ = volunteer.get("{history}?after={volunteer.get("{history}?limit=1").text_at("next")}")
 
   _ = created(curator.post("/machines/{machine}/recall", recall))
-  _ = created(curator.post("/loans", "\{\"machine_id\":{lent},\"borrower\":\"The Old Mill\"}"))
+  _ = created(museum.lend(curator, lent, "The Old Mill"))
 
   for _ in 0..2 {
     moves = "[\{\"part_id\":{part},\"to\":\{\"slot\":{slot}}}]"
@@ -124,7 +124,7 @@ test "a volunteer can't tell who has borrowed a machine" {
       () => hall.lend(hall.loom, "A private collector"),
     )
 
-    _ = hall.vic.post("/loans", "\{\"machine_id\":{hall.loom},\"borrower\":\"The Old Mill\"}")
+    _ = museum.lend(hall.vic, hall.loom, "The Old Mill")
     _ = museum.propose(hall.vic, [(hall.loom_valve, :shelf("B"))])
     _ = museum.correct(hall.vic, hall.loom_valve, none)
     _ = museum.recall(hall.vic, hall.loom)

@@ -32,9 +32,8 @@ test "a token works until it's replaced or revoked" {
 
 test "a curator who's revoked while sending a loan doesn't lend the machine" {
   museum.with_hall(hall => {
-    body = "\{\"machine_id\":{hall.loom},\"borrower\":\"Mill\"}"
     (loan, revocation) = tasks.all(
-      () => hall.cora.with_slow_body(2s).post("/loans", body),
+      () => museum.lend(hall.cora.with_slow_body(2s), hall.loom),
       () => {
         wait(1s)
         admin().delete("/accounts/2/token")
@@ -122,12 +121,12 @@ test "a curator can put a name to everyone whom the register names" {
     (dee, wes) = (new_person("dee", "curator"), new_person("wes", "volunteer"))
     for person in [admin(), dee] {
       swap = museum.created(museum.propose(wes, [(hall.spare, :shelf("B"))]))
-      expect person.post("/swaps/{swap}/approve", "").status() == 200
+      expect museum.approve(person, swap).status() == 200
       for home in [none, some(hall.loom_slot)] {
         _ = museum.created(museum.correct(person, hall.loom_valve, home))
       }
 
-      loan = museum.created(person.post("/loans", `{"machine_id":1,"borrower":"Mill"}`))
+      loan = museum.created(museum.lend(person, hall.loom))
       expect person.post("/loans/{loan}/return", "").status() == 200
     }
 

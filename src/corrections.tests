@@ -1,19 +1,14 @@
-import json
 import tasks
 import server/scenarios { Reply, TestClient, kill, start, wait }
 import server/test_db
 import ./museum {
-  admin, correct, created, in_slot, is_refusal, new_machine, new_part, new_person, new_slot,
+  admin, correct, created, in_slot, is_refusal, lend, new_machine, new_part, new_person, new_slot,
   place_of, register, with_hall, with_server,
 }
 
 with scenarios
 
 fn missing(machine: Int) -> Reply { admin().get("/machines/{machine}/missing") }
-
-fn lend(by: TestClient, machine: Int) -> Reply {
-  by.post("/loans", json.object().put("machine_id", machine).put("borrower", "Mill").finish())
-}
 
 fn corrections_saved() -> Int { test_db.rows("select id from correction").size }
 

@@ -75,7 +75,7 @@ const fit_spare: Sql = "update part set slot_id = 1, shelf = null where id = 3"
 
 const mark_rejected: Sql = "update swap set status = 'rejected', closed_by = 1, closed_at = now()"
 
-fn approve() {
+fn approve_by_sql() {
   expect refusal([mark_approved, record_origins, shelve_valve, fit_spare]) is none
 }
 
@@ -94,7 +94,7 @@ test "a swap is only approved along with all of its moves" {
       expect_refused(rule, [mark_approved, record_origins, shelve_valve, fit_spare, stray])
     }
 
-    approve()
+    approve_by_sql()
   })
 }
 
@@ -114,7 +114,7 @@ test "a swap begins as a proposal that has moves" {
 
 test "a closed swap is never opened again" {
   museum.with_rows([collection, proposal], () => {
-    approve()
+    approve_by_sql()
     expect_refused("swap_is_closed_once", [
       "update swap set status = 'proposed', closed_by = null, closed_at = null",
     ])
@@ -124,7 +124,7 @@ test "a closed swap is never opened again" {
 test "a swap's moves stay as they were proposed, and none is added once it's closed" {
   museum.with_rows([collection, proposal], () => {
     status = each("proposed", "approved", "rejected")
-    if status == "approved" { approve() }
+    if status == "approved" { approve_by_sql() }
     if status == "rejected" { expect refusal([mark_rejected]) is none }
 
     edits: [Sql] = [
@@ -345,7 +345,7 @@ test "a database from before corrections opens, and its homes can be corrected" 
     expect_refused("home_only_changes_by_correction", [
       "update part set home_slot_id = 1 where id = 1",
     ])
-    expect admin.post("/swaps/1/approve", "").status() == 200
+    expect museum.approve(admin, 1).status() == 200
   })
 }
 
@@ -375,7 +375,7 @@ test "a recall is only approved if its machine then has all of its originals" {
     ])
 
     expect refusal(["update part set slot_id = 4, shelf = null where id = 4"]) is none
-    approve()
+    approve_by_sql()
 
     // The rule is about that moment alone.
     expect refusal(["update part set slot_id = null, shelf = 'A' where id = 4"]) is none
@@ -426,7 +426,7 @@ test "a database from before recalls opens, and none of its swaps is one" {
     admin = museum.admin()
     expect admin.get("/swaps").json_at("items.0.recall_of") == "null"
     expect admin.get("/swaps/1").json_at("recall_of") == "null"
-    expect admin.post("/swaps/1/approve", "").json_at("recall_of") == "null"
+    expect museum.approve(admin, 1).json_at("recall_of") == "null"
   })
 }
 
@@ -437,7 +437,7 @@ fn numbered_parts() -> List<Int?> {
 test "whichever program approves a swap, its moves are numbered, once and for good" {
   museum.with_rows([collection, proposal], () => {
     expect numbered_parts().is_empty()
-    approve()
+    approve_by_sql()
     expect numbered_parts() == [some(1), some(3)]
 
     expect_refused("move_is_made_once", ["insert into made_move (part_id, swap_id) values (1, 1)"])
@@ -452,7 +452,7 @@ test "a move has no number if it wasn't made, or left its part where it was" {
     if status == "rejected" { expect refusal([mark_rejected]) is none }
     if status == "approved" {
       expect refusal([shelve_valve, fit_spare]) is none
-      approve()
+      approve_by_sql()
     }
 
     expect numbered_parts().is_empty()

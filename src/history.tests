@@ -2,7 +2,7 @@ import json
 import sql
 import tasks
 import server/scenarios { Reply, TestClient, anonymous, kill, move_clock, start }
-import ./museum { Hall, created, in_slot, is_refusal, new_person, with_hall, with_server }
+import ./museum { Hall, approve, created, in_slot, is_refusal, new_person, with_hall, with_server }
 
 with scenarios
 
@@ -38,8 +38,6 @@ fn new_workshop() -> Workshop {
 
 fn Workshop.propose_a(self, to: Place) -> Int { created(museum.propose(@vic, [(@a, to)])) }
 
-fn Workshop.approve(self, swap: Int) -> Reply { @cora.post("/swaps/{swap}/approve", "") }
-
 fn Workshop.begins_empty(self) {
   for person in [@cora, @vic] { expect history(person, @a).body == `{"items":[]}` }
   expect history(anonymous(), @a).status() == 401
@@ -52,7 +50,7 @@ fn Workshop.lists_an_approved_swap(self) {
   id = created(@vic.post("/swaps", `{"note":"It leaks.","moves":` + moves + "}"))
   expect history(@cora, @a).json_at("items") == "[]"
 
-  swap = @approve(id)
+  swap = approve(@cora, id)
   for person in [@cora, @vic] {
     page = history(person, @a)
     expect_trail(page, [in_slot(@l1), :shelf("Bench")])
@@ -69,7 +67,7 @@ fn Workshop.lists_an_approved_swap(self) {
 
 fn Workshop.goes_by_approval(self) {
   (first, second) = (@propose_a(in_slot(@p1)), @propose_a(:shelf("Cleaning")))
-  for id in [second, first] { expect @approve(id).status() == 200 }
+  for id in [second, first] { expect approve(@cora, id).status() == 200 }
 
   page = history(@cora, @a)
   expect_trail(page, [in_slot(@l1), :shelf("Bench"), :shelf("Cleaning"), in_slot(@p1)])
@@ -81,15 +79,15 @@ fn Workshop.lists_nothing_else(self) {
   ids = List.filled_by(3, _ => @propose_a(:shelf("Store")))
   expect @cora.post("/swaps/{ids[0]}/reject", "").status() == 200
   expect @vic.post("/swaps/{ids[1]}/withdraw", "").status() == 200
-  expect is_refusal(@approve(@propose_a(in_slot(@l1))), 409, "slot_taken")
-  expect @approve(@propose_a(in_slot(@p1))).status() == 200
+  expect is_refusal(approve(@cora, @propose_a(in_slot(@l1))), 409, "slot_taken")
+  expect approve(@cora, @propose_a(in_slot(@p1))).status() == 200
   for home in [none, some(@l1)] { _ = created(museum.correct(@cora, @a, home)) }
   expect history(@cora, @a).body == before
 }
 
 fn Workshop.lists_a_recall(self) {
   recall = @cora.post("/machines/{@loom}/recall", `{"shelf":"Store","note":"Back together"}`)
-  expect @approve(created(recall)).status() == 200
+  expect approve(@cora, created(recall)).status() == 200
 
   (l1, p1) = (in_slot(@l1), in_slot(@p1))
   (of_a, of_s) = (history(@cora, @a), history(@cora, @s))
@@ -100,7 +98,7 @@ fn Workshop.lists_a_recall(self) {
     expect page.int_at("items.{at}.proposed_by") == @cora.get("/me").int_at("id")
   }
 
-  _ = created(@cora.post("/loans", `{"machine_id":1,"borrower":"Mill"}`))
+  _ = created(museum.lend(@cora, @loom))
   expect history(@cora, @a).body == of_a.body and history(@cora, @s).body == of_s.body
   kill()
   start([])

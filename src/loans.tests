@@ -188,11 +188,10 @@ test "whatever fails while a machine is lent, a retry leaves it on just one loan
   set_time_limit(5m)
   with_hall(hall => {
     cora = hall.cora.with_header("idempotency-key", "k")
-    body = "\{\"machine_id\":{hall.loom},\"borrower\":\"Mill\"}"
-    reply = simulate(() => cora.post("/loans", body))
+    reply = simulate(() => museum.lend(cora, hall.loom))
     saved = test_db.rows("select id from loan where returned_at is null")
 
-    id = created(cora.post("/loans", body))
+    id = created(museum.lend(cora, hall.loom))
     expect test_db.rows("select id from loan") == [[some("{id}")]]
     if reply.end is :status(201) {
       expect saved == [[some("{id}")]] and reply.int_at("id") == id

@@ -3,8 +3,8 @@ import json
 import server/scenarios { Reply, TestClient, anonymous }
 import ./layout { Place }
 import ./museum {
-  admin, correct, created, in_slot, is_refusal, new_machine, new_part, new_person, new_slot,
-  place_of, with_server,
+  admin, approve, correct, created, in_slot, is_refusal, new_machine, new_part, new_person,
+  new_slot, place_of, with_server,
 }
 import ./plain_plan
 
@@ -103,7 +103,7 @@ fn Day.keeps_a_revoked_volunteers_proposal(self, swap: Int) {
   expect admin().delete("/accounts/{vic}/token").status() == 204
   expect @vic.post("/swaps/{swap}/withdraw", "").status() == 401
 
-  approval = @cora.post("/swaps/{swap}/approve", "")
+  approval = approve(@cora, swap)
   expect approval.status() == 200 and approval.int_at("proposed_by") == vic
   expect place_of(@a) == :shelf("Bench")
 }
@@ -112,13 +112,13 @@ fn Day.judges_a_recall_whose_part_is_back_already(self) {
   filed = museum.recall(@cora, @loom)
   expect plain_plan.moves_in(filed) == [(@a, some(@l1))]
   swap = created(museum.propose(@cora, [(@a, in_slot(@l1))]))
-  expect @cora.post("/swaps/{swap}/approve", "").status() == 200
+  expect approve(@cora, swap).status() == 200
 
   _ = created(correct(@cora, @a, none))
-  expect is_refusal(@cora.post("/swaps/{created(filed)}/approve", ""), 409, "home_changed")
+  expect is_refusal(approve(@cora, created(filed)), 409, "home_changed")
 
   _ = created(correct(@cora, @a, @l1))
-  approval = @cora.post("/swaps/{created(filed)}/approve", "")
+  approval = approve(@cora, created(filed))
   expect approval.status() == 200 and approval.int_at("moves.size") == 1
   expect approval.int_at("moves.0.from.slot") == @l1 and approval.int_at("moves.0.to.slot") == @l1
   expect @cora.get("/parts/{@a}/history").int_at("items.size") == 2
@@ -128,7 +128,7 @@ fn Day.judges_a_recall_whose_part_is_back_already(self) {
 test "odd requests get the answers that README.md and NOTES.md give" {
   with_server(() => {
     day = new_day()
-    loan = created(day.cora.post("/loans", `{"machine_id":2,"borrower":"Mill"}`))
+    loan = created(museum.lend(day.cora, day.press))
     day.judges_a_new_parts_home_before_its_place()
     day.ignores_an_unknown_or_empty_filter(loan)
     expect day.cora.post("/loans/{loan}/return", "").status() == 200

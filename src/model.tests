@@ -129,7 +129,7 @@ fn Model.approve(edit self, id: Int, moves: [Move]) {
     and moves.any(((part, to)) => to?.machine == machine and not @originals(machine).has(part))
   is_allowed = is_possible and not leaves_missing and not fetches_stranger
 
-  reply = admin().post("/swaps/{id}/approve", "")
+  reply = museum.approve(admin(), id)
   expect reply.status() == if is_allowed { 200 } else { 409 }
   expect museum.is_refusal(reply, 409, "parts_missing") == (is_possible and leaves_missing)
   expect museum.is_refusal(reply, 409, "home_changed")
@@ -265,8 +265,7 @@ fn Model.take_action(edit self, action: Action) {
       expect @missing(machine).is_empty()
     }
     :lend(machine) => {
-      body = json.object().put("machine_id", machine.id).put("borrower", "Mill").finish()
-      reply = admin().post("/loans", body)
+      reply = museum.lend(admin(), machine.id)
       is_clear = @missing(machine).is_empty() and not @loans.has(machine)
       expect reply.status() == if is_clear { 201 } else { 409 }
       if is_clear { @loans[machine] = reply.int_at("id") }

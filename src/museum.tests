@@ -96,6 +96,12 @@ pub fn propose(by: TestClient, moves: [(Int, Place)]) -> Reply {
   by.post("/swaps", json.object().put("moves", list).finish())
 }
 
+pub fn approve(by: TestClient, swap: Int) -> Reply { by.post("/swaps/{swap}/approve", "") }
+
+pub fn lend(by: TestClient, machine: Int, borrower: Str = "Mill") -> Reply {
+  by.post("/loans", json.object().put("machine_id", machine).put("borrower", borrower).finish())
+}
+
 pub fn plan_of(by: TestClient, machine: Int, shelf: Str = "Store") -> Reply {
   by.get("/machines/{machine}/recall?shelf={shelf.percent_encode()}")
 }
@@ -163,10 +169,13 @@ pub fn stored_hall() -> Hall {
   }
 }
 
-// The volunteer proposes the moves. Returns the swap's id.
+// In the hall, the volunteer proposes, and the curator approves and lends. To act as anyone else,
+// call the plain function of the same name.
+
+// Returns the swap's id.
 pub fn Hall.propose(self, moves: [(Int, Place)]) -> Int { created(propose(@vic, moves)) }
 
-pub fn Hall.approve(self, swap: Int) -> Reply { @cora.post("/swaps/{swap}/approve", "") }
+pub fn Hall.approve(self, swap: Int) -> Reply { approve(@cora, swap) }
 
 // Proposes the moves, and returns the reply to their approval.
 pub fn Hall.swap(self, moves: [(Int, Place)]) -> Reply { @approve(@propose(moves)) }
@@ -177,5 +186,5 @@ pub fn Hall.exchange(self) -> List<(Int, Place)> {
 }
 
 pub fn Hall.lend(self, machine: Int, borrower: Str = "Mill") -> Reply {
-  @cora.post("/loans", json.object().put("machine_id", machine).put("borrower", borrower).finish())
+  lend(@cora, machine, borrower)
 }

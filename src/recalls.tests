@@ -3,8 +3,8 @@ import tasks
 import server/scenarios { Reply, TestClient, kill, start, wait }
 import server/test_db
 import ./museum {
-  Hall, admin, created, in_slot, is_refusal, new_machine, new_part, new_person, new_slot, place_of,
-  plan_of, recall, with_hall, with_server,
+  Hall, admin, approve, created, in_slot, is_refusal, lend, new_machine, new_part, new_person,
+  new_slot, place_of, plan_of, recall, with_hall, with_server,
 }
 import ./plain_plan { Collection }
 
@@ -59,16 +59,10 @@ fn Gallery.register(edit self, name: Str, part_type: Str, home: Str?, place: Str
   @parts[name] = created(@cora.post("/parts", body.finish()))
 }
 
-fn Gallery.approve(self, swap: Int) -> Reply { @cora.post("/swaps/{swap}/approve", "") }
-
 // Makes the moves by a plain swap.
 fn Gallery.move(self, moves: [(Str, Str)]) {
   proposal = museum.propose(@cora, moves.map(((part, to)) => (@parts[part], @place(to))))
-  expect @approve(created(proposal)).json_at("recall_of") == "null"
-}
-
-fn Gallery.lend(self, machine: Int) -> Reply {
-  @cora.post("/loans", json.object().put("machine_id", machine).put("borrower", "Mill").finish())
+  expect approve(@cora, created(proposal)).json_at("recall_of") == "null"
 }
 
 fn Gallery.missing(self, machine: Int) -> Text {
@@ -171,23 +165,23 @@ fn Gallery.files_it_once(self) -> Int {
 fn Gallery.approves_it_only_if_whole(edit self, id: Int) {
   @register("F", "valve", "L5", "Bench")
   @register("G", "belt", none, "L6")
-  expect is_refusal(@approve(id), 409, "slot_taken")
+  expect is_refusal(approve(@cora, id), 409, "slot_taken")
   @move([("G", "Bench")])
 
   before = all_parts()
-  expect is_refusal(@approve(id), 409, "parts_missing")
+  expect is_refusal(approve(@cora, id), 409, "parts_missing")
   expect @cora.get("/swaps/{id}").text_at("status") == "proposed"
   expect all_parts() == before and place_of(@parts["A"]) == @place("P1")
 
   _ = created(museum.correct(@cora, @parts["F"], none))
-  approval = @approve(id)
+  approval = approve(@cora, id)
   expect approval.status() == 200 and approval.int_at("recall_of") == @loom
   @expect_moves(approval, loom_recall)
   expect @missing(@loom) == "[]" and @missing(@press) == "[]"
 }
 
 fn Gallery.leaves_a_lent_machine_alone(self) {
-  loan = created(@lend(@loom))
+  loan = created(lend(@cora, @loom))
   whole = plan_of(@cora, @loom)
   expect whole.int_at("borrowed.size") == 1 and whole.int_at("borrowed.0.id") == @parts["Y"]
   expect are_empty(whole, ["moves", "blocked", "emptied"])
@@ -237,21 +231,21 @@ fn Gallery.files_up_to_500_moves(self) {
   expect is_refusal(recall(@cora, 4), 409, "too_many_moves")
 
   to_bench = spares[..2].map(move => (move.at("part_id").int(), Place.shelf("Bench")))
-  expect @approve(created(museum.propose(@cora, to_bench))).status() == 200
+  expect approve(@cora, created(museum.propose(@cora, to_bench))).status() == 200
   filed = recall(@cora, 4)
   expect filed.int_at("moves.size") == 500
-  expect @approve(created(filed)).status() == 200 and @lend(4).status() == 201
+  expect approve(@cora, created(filed)).status() == 200 and lend(@cora, 4).status() == 201
 }
 
 fn Gallery.judges_each_recall_afresh(self) {
   (first, second) = (created(recall(@cora, @loom)), created(recall(@cora, @loom)))
   expect first != second
-  replies = tasks.map_index(2, _ => @approve(first))
+  replies = tasks.map_index(2, _ => approve(@cora, first))
   expect replies.any(reply => reply.status() == 200)
   expect replies.any(reply => is_refusal(reply, 409, "swap_closed"))
 
   @move([("C", "Bench")])
-  expect is_refusal(@approve(second), 409, "parts_missing")
+  expect is_refusal(approve(@cora, second), 409, "parts_missing")
   expect @cora.post("/swaps/{second}/withdraw", "").status() == 200
 }
 
@@ -339,23 +333,23 @@ test "a recall doesn't fetch a part that has stopped being its machine's origina
     a = new_part(l1, in_slot(p1))
     filed = recall(cora, loom)
     expect plain_plan.moves_in(filed) == [(a, some(l1))]
-    swap = "/swaps/{created(filed)}"
+    id = created(filed)
 
     for home in [some(p1), none] {
       _ = created(museum.correct(cora, a, home))
-      expect is_refusal(cora.post("{swap}/approve", ""), 409, "home_changed")
+      expect is_refusal(approve(cora, id), 409, "home_changed")
       expect place_of(a) == in_slot(p1) and cora.get("/parts/{a}/history").json_at("items") == "[]"
       expect cora.get("/machines/{press}/missing").json_at("items") == "[]"
-      expect cora.get(swap).body == filed.body
+      expect cora.get("/swaps/{id}").body == filed.body
     }
 
     b = new_part(l1, :shelf("Store"))
-    expect is_refusal(cora.post("{swap}/approve", ""), 409, "parts_missing")
+    expect is_refusal(approve(cora, id), 409, "parts_missing")
 
     // Another slot of the same machine is no obstacle.
     _ = created(museum.correct(cora, b, none))
     _ = created(museum.correct(cora, a, l2))
-    expect cora.post("{swap}/approve", "").status() == 200 and place_of(a) == in_slot(l1)
+    expect approve(cora, id).status() == 200 and place_of(a) == in_slot(l1)
     expect cora.get("/machines/{loom}/missing").json_at("items") == "[]"
   })
 }
@@ -370,10 +364,7 @@ fn register_all(collection: Collection) {
     expect new_part(part.home, part.slot.map(in_slot) else :shelf("Bench"), part.kind) == part.id
   }
 
-  for machine in collection.lent {
-    body = json.object().put("machine_id", machine).put("borrower", "Mill").finish()
-    _ = created(admin().post("/loans", body))
-  }
+  for machine in collection.lent { _ = created(lend(admin(), machine)) }
 }
 
 // The server plans from only some of the rows, and the model from all of them.
@@ -393,7 +384,7 @@ test "in a scattered collection, each recall does just what the model and its pl
       }
 
       expect plain_plan.moves_in(filed) == plan.moves
-      expect admin().post("/swaps/{created(filed)}/approve", "").status() == 200
+      expect approve(admin(), created(filed)).status() == 200
       for (part, to) in plan.moves { collection.parts[part - 1].slot = to }
       expect collection.missing(machine).is_empty()
       expect test_db.rows("select slot_id from part order by id").map(row => row[0]?.to_int())

@@ -62,7 +62,7 @@ test "approval exchanges two parts, and records who moved them from where" {
   with_server(() => {
     hall = new_hall()
     id = hall.propose(hall.exchange())
-    expect hall.vic.post("/swaps/{id}/approve", "").status() == 403
+    expect museum.approve(hall.vic, id).status() == 403
 
     swap = hall.approve(id)
     expect swap.text_at("status") == "approved"
@@ -182,16 +182,16 @@ test "when a swap is approved and withdrawn at once, only one of those happens" 
 
 test "a repeat is judged afresh if the write was refused, and gets the first reply if it was made" {
   with_hall(hall => {
-    path = "/swaps/{hall.propose([(hall.spare, in_slot(hall.loom_slot))])}/approve"
+    id = hall.propose([(hall.spare, in_slot(hall.loom_slot))])
     cora = hall.cora.with_header("idempotency-key", "g1")
-    expect is_refusal(cora.post(path, ""), 409, "slot_taken")
+    expect is_refusal(museum.approve(cora, id), 409, "slot_taken")
 
     expect hall.swap([(hall.loom_valve, :shelf("Bench"))]).status() == 200
-    made = cora.post(path, "")
+    made = museum.approve(cora, id)
     expect made.status() == 200 and place_of(hall.spare) == in_slot(hall.loom_slot)
 
     expect hall.swap([(hall.spare, :shelf("Store"))]).status() == 200
-    again = cora.post(path, "")
+    again = museum.approve(cora, id)
     expect again.status() == 200 and again.body == made.body
     expect place_of(hall.spare) == :shelf("Store")
   })
@@ -200,19 +200,19 @@ test "a repeat is judged afresh if the write was refused, and gets the first rep
 test "whatever fails during an approval, the swap is whole or untouched, and a retry finishes it" {
   set_time_limit(5m)
   with_hall(hall => {
-    path = "/swaps/{hall.propose(hall.exchange())}"
+    id = hall.propose(hall.exchange())
     cora = hall.cora.with_header("idempotency-key", "k")
     before = all_rows()
-    reply = simulate(() => cora.post("{path}/approve", ""))
+    reply = simulate(() => museum.approve(cora, id))
 
-    is_approved = hall.cora.get(path).text_at("status") == "approved"
+    is_approved = hall.cora.get("/swaps/{id}").text_at("status") == "approved"
     if reply.end is :status(200) { expect is_approved }
     expect is_approved or all_rows() == before
     (loom, press) = (in_slot(hall.loom_slot), in_slot(hall.press_slot))
     places = (place_of(hall.loom_valve), place_of(hall.press_valve))
     expect places == if is_approved { (press, loom) } else { (loom, press) }
 
-    retry = cora.post("{path}/approve", "")
+    retry = museum.approve(cora, id)
     expect retry.status() == 200 and retry.int_at("moves.0.from.slot") == hall.loom_slot
     expect (place_of(hall.loom_valve), place_of(hall.press_valve)) == (press, loom)
   })
