@@ -1,10 +1,11 @@
 import tasks
-import server/scenarios { Reply, TestClient, kill, start, wait }
+import server/scenarios { Reply, TestClient, kill, start }
 import server/test_db
 import ./museum {
   admin, correct, created, in_slot, is_refusal, lend, new_machine, new_part, new_person, new_slot,
   place_of, register, with_hall, with_server,
 }
+import ./plain_sql
 
 with scenarios
 
@@ -203,32 +204,18 @@ const large_collection: Sql = """
   analyze machine, slot, part
   """
 
-// A correction that's sent meanwhile is judged, and then waits to be saved.
-fn hold_up_corrections(time: Duration) {
-  with db.Pool = db.new_pool(), db.Db = test_db.of_scene() {
-    db.transaction_no_retry(tx => {
-      _ = tx.execute_and_count(db.unchecked("lock table correction in share mode"))
-      wait(time)
-    })
-  }
-}
-
 test "a correction gets home_taken if a part is registered there after it was judged" {
   museum.with_rows([large_collection], () => {
     slot = new_slot(new_machine("Lathe"), "inlet")
-    (_, correction, registration) = tasks.all(
-      () => hold_up_corrections(1500ms),
-      () => {
-        wait(500ms)
-        correct(admin(), 1, slot)
-      },
-      () => {
-        wait(1s)
-        register(slot, :shelf("B"))
-      },
+
+    // With this lock, a correction is judged, and then waits to be saved.
+    correction = plain_sql.overtaken(
+      "lock table correction in share mode",
+      () => correct(admin(), 1, slot),
+      () => expect register(slot, :shelf("B")).status() == 201,
     )
 
-    expect registration.status() == 201 and is_refusal(correction, 409, "home_taken")
+    expect is_refusal(correction, 409, "home_taken")
     expect corrections_saved() == 0
   })
 }

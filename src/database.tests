@@ -1,9 +1,9 @@
 // No route should be able to break the database's rules, so these tests write to it directly.
-import error
 import sql
 import server/scenarios
 import server/test_db
 import ./museum
+import ./plain_sql { refusal }
 
 with scenarios
 
@@ -17,19 +17,6 @@ const collection: Sql = """
   values (1, 'V1', 'valve', 1, 1, null), (2, 'V2', 'valve', 2, 2, null),
     (3, 'V3', 'valve', null, null, 'A')
   """
-
-// Sends the statements in one transaction. Returns why it was refused, or none if it was saved.
-fn refusal(statements: [Sql]) -> Text? {
-  with db.Pool = db.new_pool(), db.Db = test_db.of_scene() {
-    db.transaction(
-      tx => for statement in statements { tx.execute(db.unchecked(statement)) }
-    ) catch error.Error(e) {
-      return e.operator_message()
-    }
-  }
-
-  none
-}
 
 fn expect_refused(rule: Str, statements: [Sql]) {
   expect (refusal(statements) else "it was saved").contains(rule)

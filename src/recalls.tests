@@ -1,12 +1,13 @@
 import json
 import tasks
-import server/scenarios { Reply, TestClient, kill, start, wait }
+import server/scenarios { Reply, TestClient, kill, start }
 import server/test_db
 import ./museum {
   Hall, admin, approve, created, in_slot, is_refusal, lend, new_machine, new_part, new_person,
   new_slot, place_of, plan_of, recall, with_hall, with_server,
 }
 import ./plain_plan { Collection }
+import ./plain_sql { overtaken, run_sql }
 
 with scenarios
 
@@ -95,12 +96,6 @@ const loom_recall: List<Step> = [
 ]
 
 fn all_parts() -> List<List<Text?>> { test_db.rows("select * from part order by id") }
-
-fn run_sql(statement: Sql) {
-  with db.Pool = db.new_pool(), db.Db = test_db.of_scene() {
-    _ = db.execute(db.unchecked(statement))
-  }
-}
 
 fn swaps_saved() -> Int { test_db.rows("select id from swap").size }
 
@@ -222,7 +217,7 @@ const organ: Sql = """
   """
 
 fn Gallery.files_up_to_500_moves(self) {
-  run_sql(organ)
+  run_sql([organ])
   plan = json.parse(plan_of(@cora, 4).body)
   moves = plan.at("moves").items().list()
   spares = moves.filter(move => move.at("part_name").text() == "spare")
@@ -419,44 +414,33 @@ const many_rows: [Sql] = [
   "analyze machine, slot, part, swap, swap_move",
 ]
 
-// An approval that's sent meanwhile begins, and then waits.
-fn hold_up_approval(swap: Int, time: Duration) {
-  with db.Pool = db.new_pool(), db.Db = test_db.of_scene() {
-    db.transaction_no_retry(tx => {
-      _ = tx.execute_and_count(
-        db.unchecked("select 1 from swap_move where swap_id = {swap} for update")
-      )
-      wait(time)
-    })
-  }
+// The approval begins, and waits for the swap's moves while `rival` runs.
+fn Hall.approve_during(self, swap: Int, rival: concurrent fn()) -> Reply {
+  lock: Sql = "select 1 from swap_move where swap_id = {swap} for update"
+  overtaken(
+    lock,
+    () => @approve(swap),
+    () => {
+      rival()
+      expect @cora.get("/swaps/{swap}").text_at("status") == "proposed"
+    },
+  )
 }
 
 test "a recall isn't approved if its machine lost an original after the approval began" {
   with_hall(hall => {
     id = file_for_loom(hall)
-    for statement in many_rows { run_sql(statement) }
+    run_sql(many_rows)
     (drain, vent) = (new_slot(hall.loom, "drain"), new_slot(hall.loom, "vent"))
     (valve, spare) = (new_part(vent, in_slot(vent)), new_part(none, :shelf("A")))
 
     // None of these touches a part or a slot that the recall names.
     rival = each("swap", "registration", "correction")
-    (_, approval, _) = tasks.all(
-      () => hold_up_approval(id, 1500ms),
-      () => {
-        wait(500ms)
-        hall.approve(id)
-      },
-      () => {
-        wait(1s)
-        match rival {
-          "swap" => expect hall.swap([(valve, :shelf("B"))]).status() == 200
-          "registration" => _ = new_part(drain, :shelf("B"))
-          else => _ = created(museum.correct(hall.cora, spare, drain))
-        }
-
-        expect hall.cora.get("/swaps/{id}").text_at("status") == "proposed"
-      },
-    )
+    approval = hall.approve_during(id, () => match rival {
+      "swap" => expect hall.swap([(valve, :shelf("B"))]).status() == 200
+      "registration" => _ = new_part(drain, :shelf("B"))
+      else => _ = created(museum.correct(hall.cora, spare, drain))
+    })
 
     expect is_refusal(approval, 409, "parts_missing")
   })
@@ -466,21 +450,12 @@ test "a recall isn't approved if its part's home was corrected after the approva
   with_hall(hall => {
     expect hall.swap([(hall.loom_valve, :shelf("B"))]).status() == 200
     id = created(recall(hall.cora, hall.loom))
-    for statement in many_rows { run_sql(statement) }
+    run_sql(many_rows)
     home = each(some(new_slot(hall.press, "bypass")), none)
 
-    (_, approval, _) = tasks.all(
-      () => hold_up_approval(id, 1500ms),
-      () => {
-        wait(500ms)
-        hall.approve(id)
-      },
-      () => {
-        wait(1s)
-        _ = created(museum.correct(hall.cora, hall.loom_valve, home))
-        expect hall.cora.get("/swaps/{id}").text_at("status") == "proposed"
-      },
-    )
+    approval = hall.approve_during(id, () => {
+      _ = created(museum.correct(hall.cora, hall.loom_valve, home))
+    })
 
     expect is_refusal(approval, 409, "home_changed") and place_of(hall.loom_valve) == :shelf("B")
   })
