@@ -1,18 +1,9 @@
 import json
 import server/scenarios { Reply, TestClient, anonymous }
-import server/test_db
 import ./museum { admin, with_hall }
+import ./plain_sql { saved_rows }
 
 with scenarios
-
-fn saved_rows() -> List<List<Text?>> {
-  test_db.rows("""
-    select account::text from account union all select machine::text from machine
-    union all select slot::text from slot union all select part::text from part
-    union all select swap::text from swap union all select loan::text from loan
-    union all select correction::text from correction order by 1
-    """)
-}
 
 fn refuses_field(reply: Reply, field: Str) -> Bool {
   reply.status() == 400 and reply.text_at("error").contains(field)

@@ -6,6 +6,25 @@ import server/db
 import server/scenarios { Reply, wait }
 import server/test_db
 
+// Every row of the register, to compare before and after something that should change nothing. One
+// statement reads them all, since a request may still be at work.
+pub fn saved_rows(except_tables: [Str] = []) -> List<List<Text?>> {
+  test_db.rows("""
+    select * from (
+      select 'account', account::text from account
+      union all select 'correction', correction::text from correction
+      union all select 'loan', loan::text from loan
+      union all select 'machine', machine::text from machine
+      union all select 'made_move', made_move::text from made_move
+      union all select 'part', part::text from part
+      union all select 'slot', slot::text from slot
+      union all select 'swap', swap::text from swap
+      union all select 'swap_move', swap_move::text from swap_move
+    ) saved (table_name, content)
+    where table_name <> all({except_tables}::text[]) order by table_name, content
+    """)
+}
+
 // Sends the statements in one transaction, which keeps its locks for `held_for` before it commits.
 pub fn run_sql(statements: [Sql], held_for: Duration = 0s) {
   with db.Pool = db.new_pool(), db.Db = test_db.of_scene() {

@@ -7,7 +7,7 @@ import ./museum {
   new_slot, place_of, plan_of, recall, with_hall, with_server,
 }
 import ./plain_plan { Collection }
-import ./plain_sql { overtaken, run_sql }
+import ./plain_sql { overtaken, run_sql, saved_rows }
 
 with scenarios
 
@@ -95,12 +95,10 @@ const loom_recall: List<Step> = [
   ("X", "L2", "P1"),
 ]
 
-fn all_parts() -> List<List<Text?>> { test_db.rows("select * from part order by id") }
-
 fn swaps_saved() -> Int { test_db.rows("select id from swap").size }
 
 fn Gallery.shows_the_plan(self) {
-  before = all_parts()
+  before = saved_rows()
   plan = plan_of(@cora, @loom)
   @expect_moves(plan, loom_recall)
   for at, step in loom_recall { expect plan.text_at("moves.{at}.part_name") == step.0 }
@@ -112,7 +110,7 @@ fn Gallery.shows_the_plan(self) {
   expect plan.json_at("emptied")
     == `[{"slot_id":9,"slot_name":"P3","machine_id":2,"machine_name":"Press"}]`
   expect plan.json_at("borrowed") == "[{@cora.get("/parts/{@parts["Y"]}").body}]"
-  expect all_parts() == before and swaps_saved() == 0
+  expect saved_rows() == before and swaps_saved() == 0
 }
 
 fn Gallery.refuses_bad_requests(self) {
@@ -132,7 +130,7 @@ fn Gallery.refuses_bad_requests(self) {
 
 // Returns the recall's id.
 fn Gallery.files_it_once(self) -> Int {
-  before = all_parts()
+  before = saved_rows(except_tables: ["swap", "swap_move"])
   keyed = @cora.with_header("idempotency-key", "k")
   (path, body) = ("/machines/{@loom}/recall", `{"shelf":"Store","note":"For the Mill"}`)
   (filed, again) = (keyed.post(path, body), keyed.post(path, body))
@@ -146,7 +144,7 @@ fn Gallery.files_it_once(self) -> Int {
       == json.object().put("part_id", @parts[part]).put("to", @place(to)).finish()
   }
 
-  expect all_parts() == before
+  expect saved_rows(except_tables: ["swap", "swap_move"]) == before
   kill()
   start([])
 
@@ -163,10 +161,10 @@ fn Gallery.approves_it_only_if_whole(edit self, id: Int) {
   expect is_refusal(approve(@cora, id), 409, "slot_taken")
   @move([("G", "Bench")])
 
-  before = all_parts()
+  before = saved_rows()
   expect is_refusal(approve(@cora, id), 409, "parts_missing")
   expect @cora.get("/swaps/{id}").text_at("status") == "proposed"
-  expect all_parts() == before and place_of(@parts["A"]) == @place("P1")
+  expect saved_rows() == before and place_of(@parts["A"]) == @place("P1")
 
   _ = created(museum.correct(@cora, @parts["F"], none))
   approval = approve(@cora, id)
@@ -547,9 +545,9 @@ test "whatever fails, a recall that would leave an original missing moves nothin
   with_hall(hall => {
     id = file_for_loom(hall)
     expect hall.swap([(hall.loom_valve, :shelf("B"))]).status() == 200
-    before = all_parts()
+    before = saved_rows()
     reply = simulate(() => hall.approve(id))
     expect reply.end is not :status(200)
-    expect all_parts() == before and hall.cora.get("/swaps/{id}").text_at("status") == "proposed"
+    expect saved_rows() == before and hall.cora.get("/swaps/{id}").text_at("status") == "proposed"
   })
 }

@@ -1,10 +1,10 @@
 import json
 import tasks
 import server/scenarios
-import server/test_db
 import ./museum {
   created, in_slot, is_refusal, new_hall, new_person, new_slot, place_of, with_hall, with_server,
 }
+import ./plain_sql { saved_rows }
 
 with scenarios
 
@@ -73,19 +73,13 @@ test "approval exchanges two parts, and records who moved them from where" {
   })
 }
 
-fn all_rows() -> List<List<Text?>> {
-  test_db.rows("select * from part order by id")
-    + test_db.rows("select * from swap order by id")
-    + test_db.rows("select * from swap_move order by swap_id, position")
-}
-
 test "a swap with one blocked move changes nothing, and may be approved later" {
   with_server(() => {
     hall = new_hall()
     id = hall.propose([(hall.loom_valve, :shelf("B")), (hall.spare, in_slot(hall.press_slot))])
-    before = all_rows()
+    before = saved_rows()
     expect is_refusal(hall.approve(id), 409, "slot_taken")
-    expect all_rows() == before
+    expect saved_rows() == before
 
     expect hall.swap([(hall.press_valve, :shelf("C"))]).status() == 200
     expect hall.approve(id).status() == 200
@@ -202,12 +196,12 @@ test "whatever fails during an approval, the swap is whole or untouched, and a r
   with_hall(hall => {
     id = hall.propose(hall.exchange())
     cora = hall.cora.with_header("idempotency-key", "k")
-    before = all_rows()
+    before = saved_rows()
     reply = simulate(() => museum.approve(cora, id))
 
     is_approved = hall.cora.get("/swaps/{id}").text_at("status") == "approved"
     if reply.end is :status(200) { expect is_approved }
-    expect is_approved or all_rows() == before
+    expect is_approved or saved_rows() == before
     (loom, press) = (in_slot(hall.loom_slot), in_slot(hall.press_slot))
     places = (place_of(hall.loom_valve), place_of(hall.press_valve))
     expect places == if is_approved { (press, loom) } else { (loom, press) }
