@@ -319,10 +319,8 @@ test "a lent machine neither loses an original nor gains one, even one that's in
   })
 }
 
-const migrations_before_corrections = 35
-
 test "a database from before corrections opens, and its homes can be corrected" {
-  museum.with_old_rows(migrations_before_corrections, [collection, proposal, lend], () => {
+  museum.with_old_rows(:before_corrections, [collection, proposal, lend], () => {
     admin = museum.admin()
     expect admin.get("/parts/1/corrections").json_at("items") == "[]"
     expect museum.is_refusal(museum.correct(admin, 1, 4), 409, "on_loan")
@@ -406,10 +404,8 @@ test "a swap never becomes a recall, stops being one or changes its machine" {
   })
 }
 
-const migrations_before_recalls = 45
-
 test "a database from before recalls opens, and none of its swaps is one" {
-  museum.with_old_rows(migrations_before_recalls, [collection, proposal], () => {
+  museum.with_old_rows(:before_recalls, [collection, proposal], () => {
     admin = museum.admin()
     expect admin.get("/swaps").json_at("items.0.recall_of") == "null"
     expect admin.get("/swaps/1").json_at("recall_of") == "null"
@@ -544,7 +540,7 @@ test "a loan only ends by naming a curator or the admin, and names nobody until 
 
 test "nobody can be named later for a loan that ended before returned_by" {
   inserts: [Sql] = [collection, lend, "update loan set returned_at = now()"]
-  museum.with_old_rows(museum.migrations_before_returned_by, inserts, () => {
+  museum.with_old_rows(:before_returned_by, inserts, () => {
     expect_refused("loan_only_ends_once", ["update loan set returned_by = 1"])
   })
 }

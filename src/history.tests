@@ -217,8 +217,6 @@ test "whatever fails during an approval, its move is listed once if it was made,
 
 // ## Databases from before histories
 
-const migrations_before_histories = 48
-
 // The transactions by which an older build moved a part to a shelf, at this minute by its clock.
 fn old_swap(id: Int, part: Int, shelf: Str, minute: Int) -> List<Sql> {
   [
@@ -242,11 +240,7 @@ fn old_swap(id: Int, part: Int, shelf: Str, minute: Int) -> List<Sql> {
 
 fn with_old_hall(inserts: [Sql], scene: fn(Hall)) {
   rows: List<Sql> = [museum.hall_rows]
-  museum.with_old_rows(
-    migrations_before_histories,
-    rows + inserts,
-    () => scene(museum.stored_hall()),
-  )
+  museum.with_old_rows(:before_histories, rows + inserts, () => scene(museum.stored_hall()))
 }
 
 test "swaps from before histories are listed, and new ones follow them" {
@@ -320,7 +314,7 @@ test "a move that an older build makes halfway through the upgrade comes after t
   halfway: List<Sql> = ["alter table swap_move enable trigger number_move"]
   tangled = old_swap(102, 1, "B", 2) + old_swap(101, 1, "A", 1)
   inserts = before + tangled + halfway + old_swap(100, 1, "C", 0)
-  museum.with_old_rows(migrations_before_histories + 2, inserts, () => {
+  museum.with_old_rows(:numbering_only_new_moves, inserts, () => {
     expect swaps_in(history(museum.admin(), 1)) == [102, 101, 100]
   })
 }

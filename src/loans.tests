@@ -118,7 +118,7 @@ const old_loans: Sql = """
   """
 
 test "a database from before returned_by opens, and only later returns name anyone" {
-  museum.with_old_rows(museum.migrations_before_returned_by, [museum.hall_rows, old_loans], () => {
+  museum.with_old_rows(:before_returned_by, [museum.hall_rows, old_loans], () => {
     dee = museum.new_person("dee", "curator")
     ended = `{"id":1,"machine_id":1,"borrower":"Mill","lent_by":2,`
       + `"lent_at":"2027-01-04T00:00:00.000Z","returned_at":"2027-01-06T00:00:00.000Z",`

@@ -15,16 +15,41 @@ const admin_token: Str = "the admin's token for tests"
 pub fn with_server(scene: fn()) { with_rows([], scene) }
 
 pub fn with_rows(inserts: [Sql], scene: fn()) {
-  with_old_rows(database.Migrations.steps.size, inserts, scene)
+  start_on(database.Migrations.steps, inserts, scene)
 }
 
-pub const migrations_before_returned_by = 53
+// A database as an older build left it, or as it is partway through the upgrade to histories.
+pub type OldDatabase =
+  | before_corrections
+  | before_recalls
+  | before_histories
+  | numbering_only_new_moves
+  | before_returned_by
 
-// Adds the rows after only so many migrations. The server runs the rest as it starts.
-pub fn with_old_rows(migrations: Int, inserts: [Sql], scene: fn()) {
+// Adds the rows to an old database. The server runs the rest of the migrations as it starts.
+pub fn with_old_rows(old_database: OldDatabase, inserts: [Sql], scene: fn()) {
+  steps = database.Migrations.steps
+  migrations = match old_database {
+    :before_corrections => steps[..step_with("create table correction")]
+    :before_recalls => steps[..step_with("alter table swap add recall_of")]
+    :before_histories => steps[..step_with("create table made_move")]
+    :numbering_only_new_moves => steps[..=step_with("create function number_move")]
+    :before_returned_by => steps[..=step_with("create temporary table old_move")]
+  }
+
+  start_on(migrations, inserts, scene)
+}
+
+// Finds a migration by some of its SQL, since the library keeps a step's name private.
+fn step_with(words: Str) -> Int {
+  database.Migrations.steps.find_where(step => step.statement().with_placeholders().contains(words))
+    else panic("no migration has those words")
+}
+
+fn start_on(migrations: [db.Step], inserts: [Sql], scene: fn()) {
   test_db.run(
     main.main,
-    database.Migrations.steps[..migrations],
+    migrations,
     settings: ["ADMIN_TOKEN={admin_token}"],
     inserts: inserts,
     scene,
