@@ -2,13 +2,12 @@
 import error
 import json { Json }
 import sql { Row }
-import unicode
 import server/db { Page, Tx }
 import server/http { Created }
 import server/row
 import server/verbs { Verbs }
 import ./access { AccountId, Bearer, CorrectionId, Curator, PartId, PartRow, SlotId }
-import ./fields { Paging, Storable }
+import ./fields { Paging, Reason }
 import ./layout
 import ./moving
 import ./parts
@@ -37,10 +36,6 @@ fn list_corrections(curator: Curator, edit tx: Tx, id: PartId, paging: Paging) -
   rows = access.corrections_for(curator).read_only().where("part_id = {part.id}")
   tx.page<Correction>(rows, "id", paging.page())
 }
-
-type Reason = Storable
-  where it.char_count() <= 2_000 and not unicode.trim(it).is_empty(),
-    "must have 1 to 2,000 characters, and not be blank"
 
 // `home_slot_id` has to be sent, so that leaving it out can't make an original a spare.
 data NewCorrection is Json { home_slot_id: SlotId??, reason: Reason }

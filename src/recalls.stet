@@ -7,14 +7,14 @@ import server/db { Tx }
 import server/http { Created }
 import server/verbs { Verbs }
 import ./access { Bearer, Curator, MachineId, PartId, PartRow, SlotId }
-import ./fields { Name }
+import ./fields { Name, Note }
 import ./layout { Place }
 import ./machines
 import ./moving
 import ./originals { FoundIn, Missing, NamedSlot }
 import ./parts { Part }
 import ./planning { Plan, Survey }
-import ./swaps { MoveList, NewMove, Note, Proposal, Swap }
+import ./swaps { MoveList, NewMove, Proposal, Swap }
 
 pub fn add_routes(edit router: http.Router<Bearer>) {
   // A plan is worked out whole, however large the machine is.

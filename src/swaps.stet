@@ -11,7 +11,7 @@ import ./access {
   AccountId, Bearer, Curator, MachineId, MaybeCurator, Member, PartId, SlotId, SwapId, SwapMoves,
   Swaps,
 }
-import ./fields { Name, Paging, Storable }
+import ./fields { Name, Note, Paging }
 import ./layout { Moves, Place }
 import ./moving
 import ./originals
@@ -88,7 +88,6 @@ fn list_swaps(caller: MaybeCurator, filter: Filter, paging: Paging) -> Page<Summ
   db.page<Summary>(rows, "id", paging.page())
 }
 
-pub type Note = Storable where it.char_count() <= 2_000
 pub data NewMove is Json { part_id: PartId, to: Place }
 pub type MoveList = List<NewMove> where 1 <= it.size <= 500, "must have 1 to 500 moves"
 pub data Proposal is Json { note: Note = "", moves: MoveList }
