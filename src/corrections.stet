@@ -8,9 +8,9 @@ import server/row
 import server/verbs { Verbs }
 import ./access { AccountId, Bearer, CorrectionId, Curator, PartId, PartRow, SlotId }
 import ./fields { Paging, Reason }
+import ./home_rules
 import ./layout
 import ./moving
-import ./parts
 
 pub fn add_routes(edit router: http.Router<Bearer>) {
   router.query("GET /parts/:id/corrections", list_corrections)
@@ -37,7 +37,6 @@ fn list_corrections(curator: Curator, edit tx: Tx, id: PartId, paging: Paging) -
   tx.page<Correction>(rows, "id", paging.page())
 }
 
-// `home_slot_id` has to be sent, so that leaving it out can't make an original a spare.
 data NewCorrection is Json { home_slot_id: SlotId??, reason: Reason }
 
 fn correct_home(
@@ -64,7 +63,7 @@ fn correct_home(
   claim if succeeds { save returned _ }
   claim after load_homes(_, _, judged) returned homes { not homes.allow(judged) or save called }
 
-  home = error.check_field("home_slot_id", new.home_slot_id, "is needed, and is null for a spare")
+  home = home_rules.require_sent(new.home_slot_id)
   now = load_homes(edit tx, id, home)
   now.check_change(home)
   Created(save(curator, edit tx, now.part, home, new.reason))
@@ -104,24 +103,14 @@ fn Homes.check_change(self, new_home: SlotId?) {
     if succeeds and slot.is_on_loan { (@part.home_slot_id == id) == (new_home == id) }
   }
 
-  if new_home is some(id) {
-    slot = @slots.get(id) else fail moving.refusal(:unknown_slot(id))
-    if slot.part_type != @part.part_type { fail moving.refusal(:wrong_type(id)) }
-  }
-
+  home_rules.check_fits(@slots, new_home, @part.part_type)
   if new_home == @part.home_slot_id {
     fail error.conflict("that wouldn't change the part's home", code: "same_home")
   }
 
-  if (@lent_slot(@part.home_slot_id) else @lent_slot(new_home)) is some(id) {
-    fail moving.refusal(:on_loan(id))
-  }
-
-  if @is_new_home_taken { fail parts.home_taken() }
-}
-
-fn Homes.lent_slot(self, home: SlotId?) -> SlotId? {
-  if (try @slots.get(try home)).is_on_loan { home } else { none }
+  home_rules.check_not_lent(@slots, @part.home_slot_id)
+  home_rules.check_not_lent(@slots, new_home)
+  if @is_new_home_taken { fail home_rules.taken() }
 }
 
 // The database refuses either of these statements without the other.
@@ -140,7 +129,7 @@ fn save(curator: Curator, edit tx: Tx, part: PartRow, home: SlotId?, reason: Str
       last_correction_id = {correction.id}
     where id = {part.id}
     """) catch error.Error { cause: :duplicate(..), .. } {
-    fail parts.home_taken()
+    fail home_rules.taken()
   }
 
   correction

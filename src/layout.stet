@@ -100,11 +100,16 @@ fn Layout.misfit(self, moves: Moves) -> Obstacle? {
   for id, to in moves {
     part = @parts.get(id) else return :unknown_part(id)
     :slot(slot_id) = to else continue
-    slot = @slots.get(slot_id) else return :unknown_slot(slot_id)
-    if slot.part_type != part.part_type { return :wrong_type(slot_id) }
+    if misfit_in(@slots, slot_id, part.part_type) is some(obstacle) { return obstacle }
   }
 
   none
+}
+
+// Returns a reason why this type of part can't be in the slot, or have it as its home.
+pub fn misfit_in(slots: Map<SlotId, Slot>, id: SlotId, part_type: Str) -> Obstacle? {
+  slot = slots.get(id) else return :unknown_slot(id)
+  if slot.part_type != part_type { :wrong_type(id) } else { none }
 }
 
 // Returns a lent machine's slot that a part would leave or enter.
@@ -114,15 +119,16 @@ fn Layout.disturbed_loan(self, moves: Moves) -> SlotId? {
   for id, part in @parts {
     to = moves.get(id) else continue
     if to == part.place { continue }
-    if (@lent_slot(part.place) else @lent_slot(to)) is some(slot_id) { return slot_id }
+    lent = lent_slot(@slots, part.place.slot_id()) else lent_slot(@slots, to.slot_id())
+    if lent is not none { return lent }
   }
 
   none
 }
 
-fn Layout.lent_slot(self, place: Place) -> SlotId? {
-  id = try place.slot_id()
-  if (try @slots.get(id)).is_on_loan { id } else { none }
+// Returns the id if it's that of a lent machine's slot.
+pub fn lent_slot(slots: Map<SlotId, Slot>, id: SlotId?) -> SlotId? {
+  if (try slots.get(try id)).is_on_loan { id } else { none }
 }
 
 fn Layout.places_after(self, moves: Moves) -> Map<PartId, Place> {

@@ -6,6 +6,7 @@ import server/http { Created }
 import server/verbs { Verbs }
 import ./access { Bearer, Curator, MachineId, Member, PartId, PartRow, SlotId }
 import ./fields { Name, Paging }
+import ./home_rules
 import ./layout { Place }
 import ./moving
 
@@ -50,7 +51,6 @@ fn list_parts(_: Member, filter: Filter, paging: Paging) -> Page<Part> {
   Page { items: page.items.map(Part.of_row), next: page.next }
 }
 
-// `home_slot_id` has to be sent, even for a spare, so that an original isn't made one by mistake.
 data NewPart is Json { name: Name, part_type: Name, home_slot_id: SlotId??, place: Place }
 
 fn add_part(curator: Curator, edit tx: Tx, new: NewPart) -> Created<Part> {
@@ -61,24 +61,16 @@ fn add_part(curator: Curator, edit tx: Tx, new: NewPart) -> Created<Part> {
 
   claim if succeeds { moving.make_moves returned _ }
 
-  home = error.check_field("home_slot_id", new.home_slot_id, "is needed, and is null for a spare")
-  if home is some(slot_id) { check_home(edit tx, slot_id, new.part_type) }
+  home = home_rules.require_sent(new.home_slot_id)
+  if home is some(slot_id) {
+    slots = moving.load_slots(edit tx, [slot_id])
+    home_rules.check_fits(slots, home, new.part_type)
+    home_rules.check_not_lent(slots, home)
+  }
 
   // The part arrives loose, and is then put in its place under the same rules as any other move.
-  id = moving.add_loose(curator, edit tx, new.name, new.part_type, home) else fail home_taken()
+  id = moving.add_loose(curator, edit tx, new.name, new.part_type, home)
+    else fail home_rules.taken()
   moving.make_moves(curator, edit tx, Map.of_pairs([(id, new.place)]))
   Created(find(edit tx, id))
-}
-
-fn check_home(edit tx: Tx, id: SlotId, part_type: Str) {
-  slots = moving.load_slots(edit tx, [id])
-  home = slots.get(id) else fail moving.refusal(:unknown_slot(id))
-  if home.part_type != part_type { fail moving.refusal(:wrong_type(id)) }
-
-  // A lent machine can't gain an original, since it wouldn't have that one in it.
-  if home.is_on_loan { fail moving.refusal(:on_loan(id)) }
-}
-
-pub fn home_taken() -> error.Error {
-  error.conflict("that slot has an original part already", code: "home_taken")
 }
