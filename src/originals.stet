@@ -7,10 +7,11 @@ import server/db { Page, Tx }
 import server/http
 import server/row
 import server/verbs { Verbs }
-import ./access { Bearer, Curator, MachineId, PartId, PartRow, SlotId }
+import ./access { Bearer, Curator, MachineId, PartId, PartRow }
 import ./fields { Paging }
 import ./machines
 import ./parts { Part }
+import ./slot_names { FoundIn, NameRow, NamedSlot }
 
 pub fn add_routes(edit router: http.Router<Bearer>) {
   router.query("GET /machines/:id/missing", list_missing)
@@ -20,15 +21,16 @@ pub fn add_routes(edit router: http.Router<Bearer>) {
 // another of its own machine's slots isn't missing.
 fn missing_from(machine: MachineId) -> sql.Rows<MissingRow> {
   """
-    select part.*, host.id as machine_id, host.name as machine_name, slot.name as slot_name
-    from {access.parts()}
-    left join {access.slots()} on slot.id = part.slot_id
-    left join (select * from {access.machines()}) host on host.id = slot.machine_id
+    select part.*, host.* from {access.parts()}
+    left join (select * from {slot_names.rows()}) host on host.named_slot_id = part.slot_id
     where part.home_slot_id in (
         select slot.id from {access.slots()} where slot.machine_id = {machine})
-      and slot.machine_id is distinct from {machine}
+      and host.machine_id is distinct from {machine}
     """
 }
+
+// The names come along with the part, since a second statement would slow the list.
+data MissingRow is Row { part: PartRow, host: NameRow }
 
 // Fails unless the machine has all of its originals in it.
 pub fn check_none_missing(edit tx: Tx, machine: MachineId) {
@@ -56,42 +58,16 @@ pub fn check_all_belong(edit tx: Tx, machine: MachineId, ids: [PartId]) {
   }
 }
 
-// Where a missing part is installed. These are all null if it's on a shelf.
-pub data FoundIn is Row { machine_id: MachineId?, machine_name: Text?, slot_name: Text? }
-pub data MissingRow is Row { part: PartRow, found_in: FoundIn }
-
 pub data Missing { part: format.Flat<Part>, found_in: FoundIn? }
-pub FoundIn is Json
 pub Missing is Json { writes_null = true }
+
+// `host` is the slot that the part is in, or none if it's on a shelf.
+pub fn Missing.new(part: PartRow, host: NamedSlot?) -> Missing {
+  Missing { part: format.Flat(Part.of_row(part)), found_in: host?.found_in() }
+}
 
 fn list_missing(_: Curator, edit tx: Tx, id: MachineId, paging: Paging) -> Page<Missing> {
   machine = machines.find(edit tx, id)
   page = tx.page<MissingRow>(missing_from(machine.id), "id", paging.page())
-  Page {
-    items: page.items.map(row => Missing {
-      part: format.Flat(Part.of_row(row.part)),
-      found_in: if row.part.slot_id is none { none } else { row.found_in },
-    }),
-    next: page.next,
-  }
-}
-
-pub data NamedSlot is Json, Row {
-  slot_id: SlotId,
-  slot_name: Text,
-  machine_id: MachineId,
-  machine_name: Text,
-}
-
-pub fn name_slots(edit tx: Tx, ids: [SlotId]) -> Map<SlotId, NamedSlot> {
-  slots = tx.all<NamedSlot>("""
-    select slot.id as slot_id, slot.name as slot_name, slot.machine_id, machine.name as machine_name
-    from {access.slots()} join {access.machines()} on machine.id = slot.machine_id
-    where slot.id = any({ids})
-    """)
-  Map.of(slots, slot => (slot.slot_id, copy slot))
-}
-
-pub fn NamedSlot.found_in(self) -> FoundIn {
-  FoundIn { machine_id: @machine_id, machine_name: @machine_name, slot_name: @slot_name }
+  Page { items: page.items.map(row => Missing(row.part, row.host.slot())), next: page.next }
 }

@@ -1,19 +1,19 @@
 // A curator asks what it would take to bring a machine's originals back, and files that as a swap.
 import error
-import format
 import json { Json }
 import sql { Row }
 import server/db { Tx }
 import server/http { Created }
 import server/verbs { Verbs }
-import ./access { Bearer, Curator, MachineId, PartId, PartRow, SlotId }
+import ./access { Bearer, Curator, MachineId, PartId, PartRow }
 import ./fields { Name, Note }
 import ./layout { Place }
 import ./machines
 import ./moving
-import ./originals { FoundIn, Missing, NamedSlot }
+import ./originals { Missing }
 import ./parts { Part }
 import ./planning { Plan, Survey }
+import ./slot_names { FoundIn, NamedSlot, SlotNames }
 import ./swaps { MoveList, NewMove, Proposal, Swap }
 
 pub fn add_routes(edit router: http.Router<Bearer>) {
@@ -25,7 +25,7 @@ pub fn add_routes(edit router: http.Router<Bearer>) {
 }
 
 // What a plan is worked out from, and the rows that name its parts and slots.
-data Stock { survey: Survey, parts: Map<PartId, PartRow>, slots: Map<SlotId, NamedSlot> }
+data Stock { survey: Survey, parts: Map<PartId, PartRow>, names: SlotNames }
 
 // Fails with 404 if there's no such machine.
 fn load_stock(edit tx: Tx, id: MachineId) -> Stock {
@@ -39,23 +39,21 @@ fn load_stock(edit tx: Tx, id: MachineId) -> Stock {
     """)
 
   slot_ids = rows.filter_map(row => row.slot_id) + rows.filter_map(row => row.home_slot_id)
-  slots = originals.name_slots(edit tx, slot_ids)
+  names = slot_names.load(edit tx, slot_ids)
 
   Stock {
     survey: Survey {
       machine: machine.id,
       layout: moving.layout_of(rows, moving.load_slots(edit tx, slot_ids)),
       homes: Map.of_pairs(rows.filter_map(row => row.home_slot_id.map(home => (row.id, home)))),
-      machines: Map.of_pairs(slots.map((slot_id, slot) => (slot_id, slot.machine_id))),
+      machines: Map.of_pairs(names.by_id.map((slot_id, slot) => (slot_id, slot.machine_id))),
     },
     parts: Map.of(rows, row => (row.id, copy row)),
-    slots,
+    names,
   }
 }
 
 fn Stock.part(self, id: PartId) -> Part { Part.of_row(@parts[id]) }
-
-fn Stock.found_in(self, place: Place) -> FoundIn? { @slots[try place.slot_id()].found_in() }
 
 data PlannedMove {
   part_id: PartId,
@@ -88,15 +86,15 @@ fn show_plan(_: Curator, edit tx: Tx, id: MachineId, query: PlanQuery) -> ShownP
         part_name: part.name,
         from: part.place,
         to,
-        from_in: stock.found_in(part.place),
-        to_in: stock.found_in(to),
+        from_in: stock.names.found_in(part.place),
+        to_in: stock.names.found_in(to),
       }
     }),
     blocked: plan.blocked.map(part_id => {
-      part = stock.part(part_id)
-      Missing { found_in: stock.found_in(part.place), part: format.Flat(part) }
+      part = stock.parts[part_id]
+      Missing(part, part.slot_id.map(slot_id => copy stock.names.by_id[slot_id]))
     }),
-    emptied: plan.emptied.map(slot_id => copy stock.slots[slot_id]),
+    emptied: plan.emptied.map(slot_id => copy stock.names.by_id[slot_id]),
     borrowed: plan.borrowed.map(part_id => stock.part(part_id)),
   }
 }
