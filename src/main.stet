@@ -11,6 +11,7 @@ import server/db { Db }
 import server/http
 import ./access { Bearer, Role }
 import ./accounts
+import ./approvals
 import ./corrections
 import ./database
 import ./history
@@ -28,10 +29,16 @@ claim never uses access.parts_for except [moving.add_loose, corrections.save, mo
 claim never uses moving.save_places except [moving.make_moves]
 
 // A part only moves when a swap is approved, or to its first place when it's registered.
-claim never uses moving.make_moves except [swaps.approve, parts.add_part]
+claim never uses moving.make_moves except [approvals.approve, parts.add_part]
+
+// A swap is only marked approved by the route that goes on to make its moves.
+claim never uses swaps.mark_approved except [approvals.approve]
 
 // A swap is only filed as it was proposed, or as a recall's plan.
 claim never uses swaps.file except [swaps.propose, recalls.file_recall]
+
+// Only a loan or a recall needs its machine to be whole. No other swap is held to that.
+claim never uses originals.check_none_missing except [loans.lend, recalls.check_outcome]
 
 // A correction is only saved by the route that judges it.
 claim never uses corrections.save except [corrections.correct_home]
@@ -42,6 +49,7 @@ fn add_routes(edit router: http.Router<Bearer>) {
   parts.add_routes(edit router)
   corrections.add_routes(edit router)
   swaps.add_routes(edit router)
+  approvals.add_routes(edit router)
   history.add_routes(edit router)
   originals.add_routes(edit router)
   recalls.add_routes(edit router)

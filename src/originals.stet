@@ -7,7 +7,7 @@ import server/db { Page, Tx }
 import server/http
 import server/row
 import server/verbs { Verbs }
-import ./access { Bearer, Curator, MachineId, PartId, PartRow }
+import ./access { Bearer, Curator, MachineId, PartRow }
 import ./fields { Paging }
 import ./machines
 import ./parts { Part }
@@ -37,24 +37,6 @@ pub fn check_none_missing(edit tx: Tx, machine: MachineId) {
   missing = row.required(tx.one<Int>("select count(*) from {missing_from(machine)}"))
   if missing > 0 {
     fail error.conflict("the machine lacks {missing} of its original parts", code: "parts_missing")
-  }
-}
-
-// Fails if any of these parts is in the machine, and isn't one of its originals.
-pub fn check_all_belong(edit tx: Tx, machine: MachineId, ids: [PartId]) {
-  stranger = tx.one<PartId>("""
-    select part.id from {access.parts()}
-    join {access.slots()} on slot.id = part.slot_id
-    left join (select * from {access.slots()}) home on home.id = part.home_slot_id
-    where part.id = any({ids}) and slot.machine_id = {machine}
-      and home.machine_id is distinct from {machine}
-    order by part.id limit 1
-    """)
-  if stranger is some(id) {
-    fail error.conflict(
-      "part {id.value} is no longer one of the machine's originals",
-      code: "home_changed",
-    )
   }
 }
 

@@ -1,4 +1,5 @@
 // A curator asks what it would take to bring a machine's originals back, and files that as a swap.
+// Its approval is that of any swap, followed by `check_outcome` below.
 import error
 import json { Json }
 import sql { Row }
@@ -7,7 +8,7 @@ import server/http { Created }
 import server/verbs { Verbs }
 import ./access { Bearer, Curator, MachineId, PartId, PartRow }
 import ./fields { Name, Note }
-import ./layout { Place }
+import ./layout { Moves, Place }
 import ./machines
 import ./moving
 import ./originals { Missing }
@@ -23,6 +24,8 @@ pub fn add_routes(edit router: http.Router<Bearer>) {
     group.change("POST /machines/:id/recall", file_recall)
   })
 }
+
+// ## Planning
 
 // What a plan is worked out from, and the rows that name its parts and slots.
 data Stock { survey: Survey, parts: Map<PartId, PartRow>, names: SlotNames }
@@ -99,6 +102,8 @@ fn show_plan(_: Curator, edit tx: Tx, id: MachineId, query: PlanQuery) -> ShownP
   }
 }
 
+// ## Filing
+
 data NewRecall is Json { shelf: Name, note: Note = "" }
 
 fn file_recall(curator: Curator, edit tx: Tx, id: MachineId, new: NewRecall) -> Created<Swap> {
@@ -136,4 +141,46 @@ fn moves_to_file(plan: Plan) -> MoveList {
     "{plan.moves.size} moves are too many for a swap",
     code: "too_many_moves",
   )
+}
+
+// ## Approving
+
+// A recall's moves may be days old, so it's judged by what they leave behind. This has to be called
+// once they're saved, in the same transaction. It fails with the first of these, and passes any
+// swap that isn't a recall:
+// - `parts_missing`, if the machine still lacks an original.
+// - `home_changed`, if the moves have sent it a part that's no longer one of its originals.
+pub fn check_outcome(edit tx: Tx, recall_of: MachineId?, made: Moves) {
+  // A recall only passes if it has passed both checks.
+  claim if succeeds and recall_of is not none {
+    originals.check_none_missing returned _ and check_fetched_only_originals returned _
+  }
+
+  // They come in that order, and are of the recall's own machine and moves.
+  claim before originals.check_none_missing(_, machine) { recall_of == machine }
+  claim before check_fetched_only_originals(_, machine, moved) {
+    originals.check_none_missing returned _ and recall_of == machine and moved == made.keys()
+  }
+
+  machine = recall_of else return
+  originals.check_none_missing(edit tx, machine)
+  check_fetched_only_originals(edit tx, machine, made.keys())
+}
+
+// Fails if any part that was moved is now in the machine, and isn't one of its originals.
+fn check_fetched_only_originals(edit tx: Tx, machine: MachineId, moved: [PartId]) {
+  stranger = tx.one<PartId>("""
+    select part.id from {access.parts()}
+    join {access.slots()} on slot.id = part.slot_id
+    left join (select * from {access.slots()}) home on home.id = part.home_slot_id
+    where part.id = any({moved}) and slot.machine_id = {machine}
+      and home.machine_id is distinct from {machine}
+    order by part.id limit 1
+    """)
+  if stranger is some(id) {
+    fail error.conflict(
+      "part {id.value} is no longer one of the machine's originals",
+      code: "home_changed",
+    )
+  }
 }

@@ -1,4 +1,5 @@
-// Anyone proposes a swap, which is a list of moves. Nothing moves until a curator approves it.
+// Anyone proposes a swap, which is a list of moves. Nothing moves until a curator approves it,
+// which is in approvals.stet.
 import error
 import format
 import json { Json }
@@ -14,7 +15,6 @@ import ./access {
 import ./fields { Name, Note, Paging }
 import ./layout { Moves, Place }
 import ./moving
-import ./originals
 
 pub fn add_routes(edit router: http.Router<Bearer>) {
   router.read("GET /swaps", list_swaps)
@@ -22,7 +22,6 @@ pub fn add_routes(edit router: http.Router<Bearer>) {
 
   // This has room for the most moves, each to a shelf with the longest name.
   router.with(http.Options { max_body: 2 << 20 }, group => group.change("POST /swaps", propose))
-  router.change("POST /swaps/:id/approve", approve)
   router.change("POST /swaps/:id/reject", reject)
   router.change("POST /swaps/:id/withdraw", withdraw)
 }
@@ -74,6 +73,11 @@ fn find(edit tx: Tx, swaps: sql.Rows<Swaps>, moves: sql.Rows<SwapMoves>, id: Swa
       to: moving.stored_place(move.to_slot_id, move.to_shelf),
     }),
   }
+}
+
+// Finds a swap whoever proposed it, or fails with 404.
+pub fn find_any(curator: Curator, edit tx: Tx, id: SwapId) -> Swap {
+  find(edit tx, access.swaps_for(curator).read_only(), access.moves_for(curator).read_only(), id)
 }
 
 fn show_swap(caller: MaybeCurator, edit tx: Tx, id: SwapId) -> Swap {
@@ -149,67 +153,17 @@ fn by_part(list: [NewMove]) -> Moves {
   moves
 }
 
-// Each part in the list is moved, and each that's moved goes where the list says.
-spec fn are_same_moves(moves: Moves, list: [Move]) -> Bool {
-  (every move in list { moves.has(move.part_id) }) and every id, to in moves {
-    any move in list { move.part_id == id and move.to == to }
-  }
-}
+// Closes the swap, and records where each of its parts is now as where that came from. So this has
+// to come before the moves. The database won't commit it without them.
+pub fn mark_approved(curator: Curator, edit tx: Tx, id: SwapId) {
+  claim if succeeds { close(id: id, status: :approved) returned _ }
 
-// Judges the moves by where the parts are now. If they can't all be made, or a recall would leave
-// its machine missing an original or send it a part that isn't one, the transaction is rolled back.
-// The swap then stays proposed, and may be approved later.
-fn approve(curator: Curator, edit tx: Tx, id: SwapId) -> Swap {
-  // Parts only move once this swap has been marked approved, and the moves are all of its own.
-  claim before moving.make_moves(_, _, made) {
-    close(id: id, status: :approved) returned _
-      and last find(id: found) returned swap
-      and found == id
-      and are_same_moves(made, swap.moves)
-  }
-
-  // An approval doesn't succeed unless the moves were made.
-  claim if succeeds { moving.make_moves returned _ }
-
-  // Nor does a recall's, unless its machine is found whole after them, and to own each part that
-  // they sent to it. No other swap is held to that.
-  claim if succeeds {
-    (originals.check_none_missing returned _ and originals.check_all_belong returned _)
-      or any find(id: found) returned swap { found == id and swap.summary.value.recall_of is none }
-  }
-
-  claim before originals.check_none_missing(_, machine) {
-    moving.make_moves returned _
-      and last find returned swap
-      and swap.summary.value.recall_of == machine
-  }
-
-  claim before originals.check_all_belong(_, machine, ids) {
-    last originals.check_none_missing(_, whole) returned _
-      and whole == machine
-      and last moving.make_moves(_, _, made) returned _
-      and ids == made.keys()
-  }
-
-  (swaps, moves) = (access.swaps_for(curator), access.moves_for(curator))
-  swap = find(edit tx, swaps.read_only(), moves.read_only(), id)
-  _ = close(edit tx, swaps, id, :approved, by: curator.id)
-
+  _ = close(edit tx, access.swaps_for(curator), id, :approved, by: curator.id)
   tx.execute("""
-    update {moves} set (from_slot_id, from_shelf) = (
+    update {access.moves_for(curator)} set (from_slot_id, from_shelf) = (
       select part.slot_id, part.shelf from {access.parts()} where part.id = swap_move.part_id)
     where swap_id = {id}
     """)
-  places = Map.of(swap.moves, move => (move.part_id, copy move.to))
-  moving.make_moves(curator, edit tx, places)
-
-  // A recall's moves may be days old, so it's judged by what they have just left behind.
-  if swap.summary.value.recall_of is some(machine) {
-    originals.check_none_missing(edit tx, machine)
-    originals.check_all_belong(edit tx, machine, places.keys())
-  }
-
-  find(edit tx, swaps.read_only(), moves.read_only(), id)
 }
 
 fn reject(curator: Curator, edit tx: Tx, id: SwapId) -> Summary {
