@@ -8,6 +8,10 @@ pub type Migrations {}
 
 // At startup the server runs any of these that it hasn't run before. To change a table, add a step
 // at the end, and never edit one that has run.
+//
+// `.ignorable()` says that a build from before the step still works correctly once it has run, so
+// that a deploy may go back to that build. Nothing checks this, and it doesn't weaken the step: the
+// database enforces such a rule like any other.
 pub Migrations is db.Schema {
   steps = [
     // Another app has another id, so neither starts on the other's database.
@@ -131,7 +135,8 @@ pub Migrations is db.Schema {
         """,
     ),
 
-    // The rules from here on only forbid what the first release never did, so it can run with them.
+    // The first release ended here. The rules from here to `create_correction` only forbid what it
+    // never did.
 
     // Every swap is approved by an update, and then each of its parts is where it was sent.
     db_rules.on_insert(
@@ -318,7 +323,7 @@ pub Migrations is db.Schema {
     db_rules.on_update("correction_is_final", "correction", "false").ignorable(),
     db_rules.on_delete("correction_is_never_forgotten", "correction", "false").ignorable(),
 
-    // This comes last, so that homes are guarded at every point of the upgrade.
+    // This comes after the rules that replace it, so that homes are guarded all through an upgrade.
     db_rules.drop("part_keeps_its_home").ignorable(),
 
     // A swap may be the recall of a machine's originals. An older build takes it for a plain swap,
@@ -404,7 +409,7 @@ pub Migrations is db.Schema {
       "new.returned_at is null and new.returned_by is null",
     ).ignorable(),
 
-    // An older build names nobody, so with this rule it can't end a loan.
+    // This one isn't ignorable. An older build names nobody, so with this rule it can't end a loan.
     db_rules.on_update(
       "loan_is_ended_by_a_curator",
       "loan",

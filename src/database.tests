@@ -515,12 +515,12 @@ test "a loan is never deleted or edited, and ends once" {
   })
 }
 
-const staff: Sql = """
+const vic_and_cora: Sql = """
   insert into account (id, name, role) values (2, 'Vic', 'volunteer'), (3, 'Cora', 'curator')
   """
 
 test "a loan only ends by naming a curator or the admin, and names nobody until then" {
-  museum.with_rows([collection, lend, staff], () => {
+  museum.with_rows([collection, lend, vic_and_cora], () => {
     rule = "loan_is_ended_by_a_curator"
     expect_refused(rule, ["update loan set returned_at = now()"])
     expect_refused(rule, ["update loan set returned_at = now(), returned_by = 2"])
@@ -546,9 +546,8 @@ test "nobody can be named later for a loan that ended before returned_by" {
 }
 
 test "only a curator is named as deciding a swap, lending a machine or correcting a home" {
-  volunteer: Sql = "insert into account (id, name, role) values (2, 'Vic', 'volunteer')"
   rule = "swap_is_closed_by_who_may"
-  museum.with_rows([collection, proposal, volunteer], () => {
+  museum.with_rows([collection, proposal, vic_and_cora], () => {
     approve_as_vic: Sql = "update swap set status = 'approved', closed_by = 2, closed_at = now()"
     expect_refused(rule, [approve_as_vic, record_origins, shelve_valve, fit_spare])
     expect_refused(rule, ["update swap set status = 'rejected', closed_by = 2, closed_at = now()"])

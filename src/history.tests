@@ -19,7 +19,8 @@ fn expect_trail(page: Reply, places: [Place]) {
   }
 }
 
-// In the ticket's cases, valve A is the loom's and S is the spare.
+// The loom has the slot L1, and the press has P1, which starts empty. Valve A is at home in L1, and
+// S is a spare.
 data Workshop { cora: TestClient, vic: TestClient, loom: Int, l1: Int, p1: Int, a: Int, s: Int }
 
 fn new_workshop() -> Workshop {
@@ -113,7 +114,7 @@ fn Workshop.is_paged(self) {
   expect not rest.body.contains(`"next"`)
 }
 
-// These are the ticket's cases, in order.
+// Each step starts from what the ones before it have left.
 test "a part's history shows where it has been" {
   with_server(() => {
     workshop = new_workshop()

@@ -1,5 +1,5 @@
-// A slow, plain model of a recall's plan, written from the ticket. It calls none of the server's
-// code.
+// A slow, plain model of a recall's plan, which follows the rules in NOTES.md. It calls none of the
+// server's code.
 import json
 import random
 import server/scenarios { Reply }

@@ -133,7 +133,7 @@ fn Survey.part_ids(self) -> List<PartId> { @layout.parts.keys().sorted_by(id => 
 fn Survey.blocked(self) -> List<PartId> {
   claim every id: PartId { result.has(id) == @is_blocked(id) }
 
-  @part_ids().filter(id => @is_missing(id) and @is_away(id))
+  @part_ids().filter(id => @is_missing(id) and @is_in_lent_machine(id))
 }
 
 fn in_order(moves: Moves) -> Moves {
@@ -159,8 +159,9 @@ fn Survey.is_borrowed(self, id: PartId) -> Bool {
   @host_of(id) == @machine and @owner_of(id) is some(owner) and owner != @machine
 }
 
-// Whether the part is in a lent machine.
-fn Survey.is_away(self, id: PartId) -> Bool { @slot_of(id) is some(slot_id) and @is_lent(slot_id) }
+fn Survey.is_in_lent_machine(self, id: PartId) -> Bool {
+  @slot_of(id) is some(slot_id) and @is_lent(slot_id)
+}
 
 fn Survey.is_lent(self, id: SlotId) -> Bool { @layout.slots.get(id)?.is_on_loan == true }
 
@@ -186,7 +187,7 @@ fn Survey.homing_originals(self, holders: Holders) -> Set<PartId> {
   proved require @are_holders(holders)
   claim every id in result { @may_go_home(id) }
   claim every id, _ in @layout.parts {
-    if @is_missing(id) and not @is_away(id) { result.has(id) }
+    if @is_missing(id) and not @is_in_lent_machine(id) { result.has(id) }
   }
 
   claim every id in result {
@@ -196,14 +197,16 @@ fn Survey.homing_originals(self, holders: Holders) -> Set<PartId> {
   claim every id in result { @is_missing(id) or @is_in_the_way(result, id) }
 
   var homing = Set<PartId>()
-  var waiting = @layout.parts.keys().filter(id => @is_missing(id) and not @is_away(id))
+  var waiting = @layout.parts.keys().filter(id => @is_missing(id) and not @is_in_lent_machine(id))
   while waiting.pop() is some(id) {
     invariant every next in waiting { @may_go_home(next) }
     invariant every done in homing { @may_go_home(done) }
     invariant every next in waiting { @is_missing(next) or @is_in_the_way(homing, next) }
     invariant every done in homing { @is_missing(done) or @is_in_the_way(homing, done) }
     invariant every part, _ in @layout.parts {
-      if @is_missing(part) and not @is_away(part) { homing.has(part) or waiting.has(part) }
+      if @is_missing(part) and not @is_in_lent_machine(part) {
+        homing.has(part) or waiting.has(part)
+      }
     }
 
     invariant every done in homing {
@@ -232,7 +235,7 @@ fn Survey.send_home(self, shelf: Name) -> Moves {
   }
 
   claim every id, _ in @layout.parts {
-    if @is_missing(id) and not @is_away(id) { result.has(id) }
+    if @is_missing(id) and not @is_in_lent_machine(id) { result.has(id) }
   }
 
   claim every id, to in result {

@@ -90,7 +90,7 @@ test "the rest take the lowest vacated slots that they fit, in order of id" {
   expect plan.emptied == [SlotId(29)]
 }
 
-test "plans agree with a plain model of the ticket" (seed: u32) {
+test "plans agree with a plain model of the rules" (seed: u32) {
   collection = plain_plan.random_collection(seed)
   for machine in 1..=plain_plan.machine_count {
     survey = survey_of(collection, machine)

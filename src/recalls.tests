@@ -242,7 +242,7 @@ fn Gallery.judges_each_recall_afresh(self) {
   expect @cora.post("/swaps/{second}/withdraw", "").status() == 200
 }
 
-// These are the ticket's cases, in order.
+// Each step starts from what the ones before it have left.
 test "a machine's originals are recalled" {
   with_server(() => {
     var gallery = new_gallery()

@@ -9,7 +9,8 @@ spec fn Survey.are_holders(self, holders: Holders) -> Bool {
 
 // The part is one of the machine's originals, and no loan keeps it from its home.
 spec fn Survey.may_go_home(self, id: PartId) -> Bool {
-  @belongs_to(id, @machine) and if @is_sound() { not @is_away(id) and not @is_lent(@homes[id]) }
+  @belongs_to(id, @machine)
+    and if @is_sound() { not @is_in_lent_machine(id) and not @is_lent(@homes[id]) }
 }
 
 // The part is in the home of one of these.
@@ -29,7 +30,7 @@ spec fn Survey.is_sent_home(
   if homing.has(id) { return to is :slot(slot_id) and @homes.get(id) == slot_id }
   not @belongs_to(id, @machine)
     and @host_of(id) == @machine
-    and (if @is_sound() { not @is_away(id) })
+    and (if @is_sound() { not @is_in_lent_machine(id) })
     and if to is :slot(slot_id) { @free_home(holders, homing, id) == slot_id }
 }
 
@@ -91,7 +92,7 @@ proof fn refilling_is_allowed(
   slot_id: SlotId,
 ) {
   require survey.is_sound(), survey.allows(before), survey.is_emptied(before, slot_id)
-  require survey.fits(id, slot_id), not survey.is_away(id)
+  require survey.fits(id, slot_id), not survey.is_in_lent_machine(id)
   require after.get(id) == :slot(slot_id)
   require every other: PartId { other == id or after.get(other) == before.get(other) }
   claim survey.allows(after)
