@@ -1,48 +1,68 @@
 # Museum donor parts register
 
-An HTTP service on Postgres that tracks curator-approved part swaps between a museum's vintage machines, and clears a machine for loan only when its original parts are in it.
+Volunteers at a machinery museum keep old machines running by borrowing parts from others. This HTTP service keeps the record in Postgres, so that the museum knows where each part is, and never lends out a machine without its original parts.
 
-## Running it
-Build it with `stet build`, which writes tmp/main. It needs Postgres 14 or later, and creates its own tables. Any number of copies can share the database. Stop any build from before `returned_by` when you upgrade: it can't name who ends a loan, so its returns then get a 500, and change nothing.
+A *machine* has *slots*, and each slot takes one part of a certain type. A part is in a slot or on a shelf. An *original* has one slot as its *home*, and a *spare* has no home. Volunteers propose *swaps*, which are lists of moves, and nothing moves until a curator approves. A *recall* is a swap that the register works out to bring a machine's originals back. Curators also lend machines, and the admin hands out the tokens that people sign in with.
 
-    export DATABASE_URL=postgres://museum@localhost/museum
+## Trying it
+You need Stet, Postgres 14 or later, bash, openssl and curl 7.82 or later. Run these commands in this folder, in one shell. The ids in them assume an empty database.
+
+First build the server and start it. `with-database` runs a development database for as long as the server runs, and keeps its data for the next time. If the server doesn't start, server.log says why.
+
+    stet build
     export ADMIN_TOKEN=$(openssl rand -hex 16)
-    tmp/main &    # listens on 127.0.0.1:8080, unless HOST or PORT is set
-
-The admin adds people and hands out their tokens. Here a volunteer takes the loom's valve out, which stops the loom from being lent:
-
+    kit/bin/with-database tmp/main > server.log 2>&1 &
+    until curl -so /dev/null 127.0.0.1:8080/healthz; do sleep 1; done
     api() { curl -s "127.0.0.1:8080$3" -X "$2" -H "Authorization: Bearer $1" ${4:+--json "$4"}; echo; }
+
+The admin adds Cora, who is a curator, and Vic, who is a volunteer, and gives each a token.
+
     api $ADMIN_TOKEN POST /accounts '{"name": "Cora", "role": "curator"}'
     api $ADMIN_TOKEN POST /accounts '{"name": "Vic", "role": "volunteer"}'
     CORA=$(api $ADMIN_TOKEN POST /accounts/2/token | cut -d'"' -f4)
     VIC=$(api $ADMIN_TOKEN POST /accounts/3/token | cut -d'"' -f4)
 
+Cora registers a loom with its original valve in it, and a press that has no valve.
+
     api $CORA POST /machines '{"name": "Loom"}'
     api $CORA POST /machines/1/slots '{"name": "inlet", "part_type": "valve"}'
     api $CORA POST /parts '{"name": "V-17", "part_type": "valve", "home_slot_id": 1, "place": {"slot": 1}}'
+    api $CORA POST /machines '{"name": "Press"}'
+    api $CORA POST /machines/2/slots '{"name": "outlet", "part_type": "valve"}'
 
-    api $VIC POST /swaps '{"note": "It leaks.", "moves": [{"part_id": 1, "to": {"shelf": "B2"}}]}'
+Vic proposes to borrow the loom's valve for the press, and Cora approves.
+
+    api $VIC POST /swaps '{"note": "To run the press.", "moves": [{"part_id": 1, "to": {"slot": 2}}]}'
     api $CORA POST /swaps/1/approve
-    api $CORA GET /machines/1/missing
-    api $CORA POST /loans '{"machine_id": 1, "borrower": "The Old Mill"}'    # 409, parts_missing
 
-To get the loom ready, a curator looks at the plan for recalling its originals, files that as a swap, and approves it. Displaced parts that have nowhere better to go are sent to the named shelf:
+Now the Old Mill asks for the loom. The loan is refused with `parts_missing`, and the loom's missing list shows that its valve is in the press.
+
+    api $CORA POST /loans '{"machine_id": 1, "borrower": "The Old Mill"}'
+    api $CORA GET /machines/1/missing
+
+Cora looks at the plan for a recall, files it and approves it, which brings the valve home. A part that was in its way, and had nowhere better to go, would be sent to the shelf that she names.
 
     api $CORA GET '/machines/1/recall?shelf=Store'
     api $CORA POST /machines/1/recall '{"shelf": "Store", "note": "For the Mill"}'
     api $CORA POST /swaps/2/approve
 
-Anyone can then see where that valve has been:
+This time the loan is made, and nothing can move into or out of the loom until Cora records its return. The valve's history shows both of its moves.
 
+    api $CORA POST /loans '{"machine_id": 1, "borrower": "The Old Mill"}'
+    api $CORA POST /loans/1/return
     api $VIC GET /parts/1/history
 
-If that valve was never the loom's, a curator corrects its home, on the record:
+Stop the server with `kill $!`.
 
-    api $CORA POST /parts/1/corrections '{"home_slot_id": null, "reason": "It is a spare."}'
-    api $CORA GET /parts/1/corrections
+## Running it at the museum
+Set `DATABASE_URL` to a Postgres database of its own, such as `postgres://museum@localhost/museum`, and `ADMIN_TOKEN` to a secret of at least 16 bytes. Then build it with `stet release`, and run out/main. It creates and upgrades its own tables, and listens on 127.0.0.1:8080 unless `HOST` or `PORT` is set. Any number of copies can share the database, but no other program should write to it.
+
+- **An `ADMIN_TOKEN` that ends in a newline locks the admin out.** The server starts, but the admin gets 401.
+- **Restoring a backup brings back tokens that were revoked since,** so revoke those again. It also gives later ids out again, so an id that you noted after the backup may come to name something else.
+- **When you upgrade, stop any build from before loans had `returned_by`.** It can't name who ends a loan, so its returns get a 500, and change nothing.
 
 ## Routes
-A curator may do all that a volunteer may, and the admin all that a curator may. A *place* is `{"slot": ID}` or `{"shelf": "LABEL"}`.
+A curator may do all that a volunteer may, and the admin all that a curator may. Every route but `/healthz` needs the header `Authorization: Bearer TOKEN`. A *place* is `{"slot": ID}` or `{"shelf": "LABEL"}`.
 
 | Route | Who | What it takes or gives |
 |-|-|-|
@@ -70,11 +90,13 @@ A curator may do all that a volunteer may, and the admin all that a curator may.
 | `POST /loans` | curator | `machine_id`, `borrower` |
 | `POST /loans/:id/return` | curator | Sets its `returned_at`, and names the caller as `returned_by`. That's null while the machine is out, and for a loan that an older build ended |
 | `GET /loans` | curator | Filter by `machine_id`, or by `status`: `out` or `returned` |
-| `GET /healthz` | anyone | |
+| `GET /healthz` | anyone | Says that the server is up, even if the database is down |
 
-A list is `{"items": […], "next": …}`, with up to 200 items, and no `next` on its last page. Pass `next` as `?after=` for the rest, and `?limit=` for fewer.
+A list is `{"items": […], "next": …}`, with up to 200 items, and no `next` on its last page. Pass `next` as `?after=` for the rest, and `?limit=` for fewer. **An unknown filter is ignored,** and so is an empty one, so the misspelled `GET /loans?machine=2` lists every machine's loans.
 
-A write can be repeated with the same `Idempotency-Key` header. **Only one that was carried out gets its first reply,** and isn't done again. That lasts for a day, and doesn't apply to a new token. If the reply was over 1 MiB, the repeat gets 409 `already_done`. **A write that was refused is judged afresh when it's repeated.** So an approval that got `slot_taken` moves its parts if it's sent again once the slot is free.
+A name, a type or a shelf's label has up to 200 characters, and a note or a reason has up to 2,000. None can hold a NUL, and only a note can be blank. **An invisible character, such as a zero-width space, doesn't count as blank.** A swap has 1 to 500 moves.
+
+A write can be repeated with the same `Idempotency-Key` header. **Only one that was carried out gets its first reply,** and isn't done again. That lasts for a day, and doesn't apply to a new token. If the reply was over 1 MiB, the repeat gets 409 `already_done`. **A write that was refused is judged afresh when it's repeated.** So an approval that got `slot_taken` moves its parts if it's sent again once the slot is free. Each person's keys are their own, and using one again for a different request gets 409 `key_reused`.
 
 A refusal is `{"error": "…"}`, and these have a `code` too:
 - **422, wrong in itself:** `unknown_part`, `unknown_slot`, `wrong_type`, `part_named_twice`, `slot_named_twice`.
@@ -87,59 +109,55 @@ A plan sends each missing original to its home slot, and finds a place for each 
 - `emptied`: slots that hold a part now and would be left empty, each with its `slot_id`, `slot_name`, `machine_id` and `machine_name`.
 - `borrowed`: other machines' originals that would still be in this one, as `GET /parts` shows them.
 
-Filing is refused with `nothing_missing` if the machine is whole, `on_loan` if an original is blocked, and `too_many_moves` if the plan has **over 500 moves**. For so large a job, make some of the moves by a plain swap first.
+Filing works the plan out afresh. It's refused for the first of these: bad input, an unknown machine, `nothing_missing` if the machine is whole, `on_loan` if an original is blocked, and `too_many_moves` if the plan has **over 500 moves**. So large a plan is still shown whole, and you can make some of its moves by a plain swap first.
 
-A filed recall is a swap like any other, and its moves are never worked out again. If they're possible but would leave its machine missing an original, approval gets 409 `parts_missing`. Failing that, it gets 409 `home_changed` if they send a part to one of the machine's slots, and a correction has since made that part a spare or another machine's. Either way nothing moves, and it stays proposed.
+A filed recall is a swap like any other, and its moves are never worked out again. Its approval is first judged as any swap's is. If the moves are possible but would leave its machine missing an original, approval gets 409 `parts_missing`. Failing that, it gets 409 `home_changed` if they send a part to one of the machine's slots, and a correction has since made that part a spare or another machine's. Either way nothing moves, and it stays proposed.
 
 ## Histories
-A part's history lists the moves that approved swaps and recalls have made of it, in the order in which they were made. It leaves out a move to where the part already was. Each entry has:
+A part's history lists the moves that approved swaps and recalls have made of it, in the order in which they were made. It leaves out a move to where the part already was, and doesn't list the part's registration or corrections. Each entry has:
 - `from` and `to`, with `from_in` and `to_in` as in a recall's plan.
-- `moved_at`, which is the swap's `closed_at`.
+- `moved_at`, which is the swap's `closed_at`. Don't sort by it, since it can tie or run backward if approvals overlap or the clock is set back.
 - The swap's `swap_id`, `note` and `proposed_by`. **For a volunteer these are null unless the swap is their own,** since only curators learn what someone else has proposed.
 
-The first start on a database from before histories puts its moves in order, as NOTES.md says. If an older build goes on serving, its approvals are listed too.
-
 ## What's proved, checked and tested
-**Proved,** by the claims in src/layout.stet, moving.stet, swaps.stet, parts.stet, corrections.stet, planning.stet, recalls.stet and main.stet:
-- *Moves* are allowed exactly when each part exists and fits where it goes, no slot ends up with two parts, and no part enters a lent machine, leaves it or moves inside it. They're saved if they're allowed, and never otherwise.
-- *A proposal* is only accepted if each of its parts exists and fits, and no two are sent to one slot. That check refuses nothing else, not even a taken slot.
-- *Only an approval or a registration makes moves,* and neither succeeds without saving them. An approval makes all of its swap's moves and no others. A registration moves only the new part, to the place that was given.
-- *A correction* is allowed exactly when it changes the home, any new home exists, fits and is free, and neither home is in a lent machine. It's saved if it's allowed, and never otherwise: once, with the part, home and reason that were sent.
-- *A recall's plan* brings all of the machine's originals into it, apart from those in another machine that's lent, which it lists as blocked. That each goes to its own slot is only tested.
-- *A plan does no harm.* It never takes another machine's original out of that machine. As long as the database's rules below hold, it sends only the machine's own originals to it, and its moves are allowed as things stand, so it leaves lent machines alone.
-- *Filing a recall* proposes just the moves of a fresh plan for that machine and shelf, and only if nothing is blocked. `POST /swaps` never files a recall.
-- *A recall's approval* only succeeds if its machine passes two checks after the moves: for missing originals, and then for any part that was sent to it and isn't its original. No other swap gets those checks. That they find what they look for isn't proved, but the database checks both too.
+`stet prove --thorough` checks the proofs, and `stet test --thorough --scripts` runs the tests. A rule that's *proved* holds for every input, by the claims in src/. One that the *database* checks is enforced on every write, whichever program sends it, and a test tries to break it with plain SQL.
 
-**Not proved:**
-- *Lending and returning,* including that a machine is only lent with all of its originals. The database checks those rules.
-- *Histories, who may do what, and that a swap is whole or untouched.* See the two lists below.
-- *Reading and saving.* Each proof above takes the parts, slots and swaps as they were loaded, and ends where its answer is handed over to be saved. It's only tested that the right ones are loaded, that a save changes what it should and nothing else, and that replies show the result. The proofs do show that only three steps can write to parts (adding one loose, saving moves and saving a correction), as long as src/access.stet gives no other way in.
-- *That a valid proposal, approval, registration or recall gets through from start to finish,* and which refusal a bad request gets. Those are only tested.
+| Rule | Proved | Database |
+|-|-|-|
+| A part only goes into a slot that it fits, and no slot holds two parts. | yes | yes |
+| No part enters a lent machine, leaves it or moves inside it. | yes | yes |
+| Moves of existing parts that keep those two rules are never judged impossible. | yes | no |
+| A proposal is only accepted if its parts exist and fit, and no two are sent to one slot. | yes | no |
+| Only approvals and registrations move parts. Each makes all of its own moves and no others, or fails. | yes | no |
+| A swap only becomes approved if each of its parts is then where it was sent. | no | yes |
+| A correction has to change the home, any new home has to fit and be free, and neither home may be in a lent machine. | yes | yes |
+| A correction that keeps that rule is saved once, as it was sent. | yes | no |
+| A home only changes along with a correction that records it, and is the home of just one part, which fits it. | no | yes |
+| A recall's plan brings every original into its machine, apart from those in another machine that's lent, which it lists as blocked. | yes | no |
+| A plan never takes another machine's original out of that machine. | yes | no |
+| A plan's moves are possible as things stand, and send only the machine's own originals to it. The proof assumes that the database's rules hold. | yes | no |
+| Filing a recall proposes just the moves of a fresh plan, and only if nothing is blocked. `POST /swaps` never files one. | yes | no |
+| A recall's approval, and no other, is checked for `parts_missing` and then `home_changed` after its moves. | yes | no |
+| A recall only becomes approved if its machine then has all of its originals, and each part that it sends there is one of them. | no | yes |
+| A lent machine has all of its originals in it, and is on only one loan. | no | yes |
+| A part is on a shelf or in a slot, and never both. | no | yes |
+| Each move that takes a part somewhere else enters its history once, and stays there. | no | yes |
+| A swap is closed once, and a loan ends once. Apart from that, no swap, loan or correction is rewritten. | no | yes |
+| No account, machine, slot, part, swap, loan or correction is deleted or given another id. | no | yes |
+| Whoever is named as approving, rejecting, lending, ending a loan or correcting is a curator or the admin. Whoever is named as withdrawing a swap proposed it. | no | yes |
 
-**Checked by the database at run time,** on each insert, update and delete, whichever program sends it (src/database.stet). A test tries to break each of these with plain SQL:
-- A part is on a shelf or in one slot that it fits, and no slot holds two. It's never deleted.
-- A slot is the home of at most one part, which fits it.
-- A home only changes along with a new correction of that part, from that home to the new one. No correction is saved without its change, or ever edited or deleted.
-- A lent machine has all of its original parts in it, and is on only one loan. No part enters it, leaves it or moves inside it, and no correction gives it an original or takes one away.
-- A swap only becomes approved if, at that commit, each of its parts is where it was sent.
-- A recall only becomes approved if, at that commit, its machine has all of its originals in it, and each part that it sends to that machine is one of them. A swap's `recall_of` never changes.
-- A swap is closed once and never deleted. Its moves are never deleted, and none is added once it's closed. A move is only edited to record where its part came from, once, at approval.
-- A move that takes its part somewhere else is entered in that part's history as its swap is approved. It's entered once, and the entry is never edited or deleted.
-- A loan is never deleted, and is only edited to end it, once. That edit has to name who ended it, and nobody is named before then.
-- No account, machine, slot, part, swap, loan or correction is deleted or given another id.
-- Whoever is named as approving or rejecting a swap, lending a machine, ending a loan or correcting a home is a curator or the admin. Whoever is named as withdrawing a swap proposed it.
+**The proofs stop at the database.** Each takes the rows as they were loaded, and ends where its answer is handed over to be saved. They show that only three steps write to parts (adding one, saving moves and saving a correction), as long as src/access.stet gives no other way in.
 
-The database doesn't know who is really calling, whether the recorded origin is true, or that a part which moves has a swap. So another program could move a part that isn't in a lent machine, change a loose spare's type, call a new swap a recall, add a move to a swap that's still proposed, or enter a move in a history though it moved nothing. It could also save a shelf's label that's blank or too long, and any request that reads that row then gets a 500.
+**The database doesn't know who is calling,** where a part really came from, or that a part which moves has a swap. So another program could move a part that isn't in a lent machine, change a loose spare's type, call a new swap a recall, add a move to an open proposal, or put a move that went nowhere in a history. It could also save a blank or overlong shelf label, and any request that read it would get a 500.
 
-**Only tested:**
-- *Who may do what.* Every route, including any that's added later, is tried as a volunteer against others' swaps and the curators' routes, and as a curator against accounts and their tokens.
-- *That the person who's named as ending a loan is the one who sent the return,* even if two send it at once.
-- *That a revoked token stops working, even for a request that's on its way.* Each kind of caller is tried with its token revoked or replaced halfway through a request. package.stet stops a route from taking one of the library's callers, which wouldn't notice.
-- *What stays private.* A scene is played with two different borrowers, another with two different proposals, a third with one move made for two proposers with different notes, and a fourth with two reasons for a correction, and an outsider's replies have to be identical. A plain test checks that a token isn't logged, shown again or stored with its account.
-- *The list of missing parts, each swap's record, each part's list of corrections, and that valid requests are accepted.* Generated days at the museum are compared with a plain model of the spec, and a search looks for requests that get a 500.
-- *That a NUL is refused just where text that's too long is,* with its field's name, for each text that a route takes today.
-- *That a history has each move once, no others and no gaps.* Histories are compared with the same model, and tried with approvals that race on two real servers, with faults during an approval, and with a clock that's set back.
-- *Which parts a plan moves, where it sends the displaced ones, its order, and its `emptied` and `borrowed` lists.* Plans for generated collections are compared with a plain model of the rules, and on the server they're then filed and approved, and have to do just what they showed.
-- *That a swap is whole or untouched, and judged as of its approval,* which rests on its being one serializable transaction. `stet test --thorough` tries every single fault that the simulator has, such as a crash or a lost reply, during an approval, a loan, a return, a registration, a correction and the filing of a recall. It doesn't try every pair of faults.
-- *Races* between approvals, withdrawals, loans, returns, registrations, corrections and recalls, in a dozen or so orders each, and between two real servers on one database. A recall's approval is also held up while a swap, a registration or a correction leaves its machine short, and while a correction gives its part away.
-- *That a database from before corrections opens,* and its homes can then be corrected. One from before recalls opens too, and none of its swaps is a recall. So does one from before histories, whose moves are then listed with no gaps, even if their times tie or run backward. In one from before `returned_by`, the loans are as they were, and only later returns name anyone.
+**Everything else is only tested,** including these:
+- The right rows are loaded, saved and shown, a valid request gets through, and a bad one gets the right refusal. Generated days at the museum are compared with a plain model of the spec.
+- A history has no gaps and no extra moves. It's compared with the same model.
+- A plan sends each original to its own slot, and each displaced part to the right place. Its order and its `emptied` and `borrowed` lists are compared with a model too.
+- A swap is whole or untouched, and is judged as of its approval, which rests on its being one serializable transaction. Approvals, loans, returns, registrations, corrections and filings are tried with each single fault that the simulator has, but not with every pair.
+- Requests that race keep the rules. Each race is tried in a dozen or so orders, and some are tried on two real servers.
+- People can only do what their role allows, and only see what isn't private. The test of roles finds every route by itself.
+- A revoked token stops working, even for a request that's on its way, and a token isn't logged or stored with its account.
+- The person who's named as ending a loan is the one who sent the return.
+- Each text that a route takes today is refused if it holds a NUL.
+- Databases from older builds open with their data intact.
