@@ -125,7 +125,7 @@ test "a volunteer can't tell who has borrowed a machine" {
     )
 
     _ = museum.lend(hall.vic, hall.loom, "The Old Mill")
-    _ = museum.propose(hall.vic, [(hall.loom_valve, :shelf("B"))])
+    _ = museum.approve(hall.vic, hall.propose([(hall.loom_valve, :shelf("B"))]))
     _ = museum.correct(hall.vic, hall.loom_valve, none)
     _ = museum.recall(hall.vic, hall.loom)
   })
