@@ -196,13 +196,14 @@ test "whatever fails during an approval, the swap is whole or untouched, and a r
   with_hall(hall => {
     id = hall.propose(hall.exchange())
     cora = hall.cora.with_header("idempotency-key", "k")
+    (loom, press) = (in_slot(hall.loom_slot), in_slot(hall.press_slot))
+    expect (place_of(hall.loom_valve), place_of(hall.press_valve)) == (loom, press)
     before = saved_rows()
     reply = simulate(() => museum.approve(cora, id))
 
     is_approved = hall.cora.get("/swaps/{id}").text_at("status") == "approved"
     if reply.end is :status(200) { expect is_approved }
     expect is_approved or saved_rows() == before
-    (loom, press) = (in_slot(hall.loom_slot), in_slot(hall.press_slot))
     places = (place_of(hall.loom_valve), place_of(hall.press_valve))
     expect places == if is_approved { (press, loom) } else { (loom, press) }
 
